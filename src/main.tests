@@ -1,0 +1,55 @@
+// These tests run the real main on a simulated network and clock, so a wait takes no time and a
+// race can be repeated.
+import tasks
+import server/scenarios { checkpoint, send_sigterm, write_bytes }
+
+fn with_server(scenario: fn()) {
+  scenarios.run(main, settings: ["--listen", "127.0.0.1:8090"], scenario)
+}
+
+// Sends text on the named connection, which stays open, and returns what arrives within a second.
+fn send(connection: Str, text: Str) -> Text {
+  write_bytes(connection, text, 1s).bytes().utf8_lossy()
+}
+
+test "callers share the bench, and a refusal leaves the connection open" with scenarios {
+  with_server(() => {
+    expect send("a", "\r\nCONNECT A 1000 60 1\r\n") == "OK\n"
+    expect send("b", "DISCONNECT B\nDISCONNECT A\n")
+      == "ERR no_meter that meter isn't connected\nOK\n"
+  })
+}
+
+test "nothing runs after a line that isn't a command, or is too long" with scenarios {
+  with_server(() => {
+    unknown = write_bytes("a", "EAT pears\nCONNECT A 1000 60 1\n", 1s)
+    expect unknown.bytes() == "ERR unknown there is no such command\n"
+    expect unknown.is_closed()
+
+    long = write_bytes("b", "METERS{" ".repeat(1024)}\nCONNECT A 1000 60 1\n", 1s)
+    expect long.bytes() == "ERR too_long the line is too long\n"
+    expect long.is_closed()
+
+    expect send("c", "METERS\n") == "OK lines=0\n"
+  })
+}
+
+test "only one of the callers who connect a meter at once succeeds" with scenarios {
+  with_server(() => {
+    replies =
+      simulate(only: [], () => tasks.map_index(3, i => send("caller-{i}", "CONNECT A 1000 60 1\n")))
+    expect replies.count(reply => reply == "OK\n") == 1
+    expect replies.count(reply => reply.starts_with("ERR duplicate")) == 2
+  })
+}
+
+test "a shutdown doesn't wait for an idle caller" with scenarios {
+  with_server(() => {
+    expect send("a", "METERS\n") == "OK lines=0\n"
+    since = checkpoint()
+    send_sigterm()
+    expect since.exit_codes() == [0]
+    elapsed_ms = checkpoint().at - since.at
+    expect elapsed_ms < 1000
+  })
+}

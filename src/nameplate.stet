@@ -1,0 +1,18 @@
+// What's printed on a meter, which is all that the bench knows of it before a run.
+import ./units { Amps, Percent }
+
+pub type Serial = Text where is_serial(it)
+pub type MeterConstant = Int where 1 <= it <= 100_000
+pub type Rating = Amps where it > 0
+pub type Limit = Percent where 0.01 <= it <= 10
+
+pub data Nameplate {
+  serial: Serial,
+  constant: MeterConstant,  // The flashes that it should give for each kWh.
+  rating: Rating,           // The most current that it can take.
+  limit: Limit,             // How far it may be off, either way.
+}
+
+fn is_serial(text: Str) -> Bool {
+  1 <= text.size <= 64 and text.bytes.all(c => c is 'a'..='z' | 'A'..='Z' | '0'..='9' | '-' | '_')
+}

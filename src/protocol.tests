@@ -1,0 +1,33 @@
+test "a line that isn't a command is told from one with the wrong arguments" {
+  expect parse(each("", "EAT pears", "GET / HTTP/1.1")) fails :unknown
+  expect parse(each("CONNECT A 1000 60", "DISCONNECT", "METERS all")) fails :arguments
+}
+
+test "a nameplate is accepted at the ends of its ranges" {
+  expect parse("CONNECT a 1 0.001 0.01") is :connect(_)
+  expect parse("CONNECT {"Z".repeat(64)} 100000 1000 10") is :connect(_)
+}
+
+test "a nameplate is refused beyond its ranges" {
+  for serial in ["a=b", "é", "Z".repeat(65)] {
+    expect parse("CONNECT {serial} 1000 60 1") fails :value
+  }
+
+  for constant in ["0", "100001", "-1", "1.5", "9".repeat(30)] {
+    expect parse("CONNECT A {constant} 60 1") fails :value
+  }
+
+  for rating in ["0", "-5", "1000.001", "5.0001", "nan"] {
+    expect parse("CONNECT A 1000 {rating} 1") fails :value
+  }
+
+  for limit in ["0.0099", "10.0001", "1%"] {
+    expect parse("CONNECT A 1000 60 {limit}") fails :value
+  }
+}
+
+test "no arguments make the parser panic" (verb: Verb, arguments: List<Text>) {
+  _ = parse("{verb.name} {arguments.join(" ")}") catch refusal {
+    expect refusal is :arguments | :value
+  }
+}

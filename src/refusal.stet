@@ -1,0 +1,12 @@
+// Why a command was refused. The caller gets "ERR", the case's name and its explanation.
+
+pub table Refusal | explanation: Str {
+  unknown         | "there is no such command"
+  arguments       | "the command takes other arguments"
+  value           | "an argument is malformed or out of range"
+  duplicate       | "that meter is already connected"
+  row_full        | "the row has no free place"
+  no_meter        | "that meter isn't connected"
+}
+
+pub fn Refusal.reply(self) -> Text { "ERR {@name} {@explanation}" }

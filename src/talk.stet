@@ -1,0 +1,41 @@
+// Handles one connection: it reads each line, parses it, and sends the reply.
+import net
+import tasks
+import server/listener
+import ./protocol
+import ./state
+
+const max_line_size = 1024
+
+pub const options: listener.Options = listener.Options {
+  idle_timeout: 24h,  // A script may sleep through a long run.
+  read_timeout: 60s,
+  shutdown_timeout: 4s,
+  files_per_connection: 0,
+  memory_per_connection: 128 << 10,  // This has room for the listing of a full row.
+  limits: tasks.Limits { cpu: :per_slice(10s), memory: 4 << 20 },
+}
+
+pub fn handle_connection(edit connection: listener.Connection) {
+  loop {
+    connection.mark_idle()  // A shutdown doesn't wait for a connection that is between requests.
+    line = connection.read_line(max_line_size).utf8_lossy()
+    if line.is_blank() { continue }
+    reply = state.carry_out(protocol.parse(line)) catch refusal {
+      // The caller may be speaking another protocol, so its later lines mustn't run as commands.
+      if refusal is :unknown { return connection.send("{refusal.reply()}\n") }
+      refusal.reply()
+    }
+
+    connection.send("{reply}\n")
+  }
+}
+
+// The listener calls this whenever a connection ends, unless handle_connection returned normally.
+pub fn send_goodbye(socket: net.Conn, reason: listener.EndReason) {
+  match reason {
+    :full => _ = Net.write(socket, "ERR crowded there are too many connections\n")
+    :too_long => _ = Net.write(socket, "ERR too_long the line is too long\n")
+    :draining | :idle | :stopped(_) | :closed | :aborted => {}
+  }
+}
