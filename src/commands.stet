@@ -1,5 +1,6 @@
 // Carries out a command on the bench, and words its reply.
 import ./bench { Bench }
+import ./load { Load }
 import ./nameplate { Nameplate }
 import ./protocol { Command }
 
@@ -9,6 +10,11 @@ pub fn carry_out(edit bench: Bench, command: Command) -> Text {
     :connect(plate) => bench.connect(plate)
     :disconnect(serial) => bench.disconnect(serial)
     :meters => return listing(bench.meters.map(meter_line))
+    :voltage(voltage) => bench.set_load(Load { ..bench.load, voltage })
+    :current(current) => bench.set_load(Load { ..bench.load, current })
+    :phase(phase) => bench.set_load(Load { ..bench.load, phase })
+    :output(is_on) => bench.set_output(is_on)
+    :status => return status(bench)
   }
 
   "OK"
@@ -22,4 +28,10 @@ fn listing(lines: [Text]) -> Text {
 
 fn meter_line(plate: Nameplate) -> Text {
   "serial={plate.serial} constant={plate.constant} rating={plate.rating} limit={plate.limit}"
+}
+
+fn status(bench: Bench) -> Text {
+  load = bench.load
+  "OK output={if bench.is_on { "on" } else { "off" }} voltage={load.voltage}"
+    + " current={load.current} phase={load.phase} power={load.power()}"
 }

@@ -33,3 +33,35 @@ test "the row holds 256 meters" {
   for i in 0..256 { expect bench.send("CONNECT M{i} 1000 60 1") == "OK" }
   expect bench.send("CONNECT extra 1000 60 1") fails :row_full
 }
+
+test "the row can't be changed while the output is on" {
+  var bench = Bench()
+  expect bench.send("CONNECT A 1000 60 1\nOUTPUT ON") == "OK"
+  expect bench.send("CONNECT B 1000 60 1") fails :live
+  expect bench.send("DISCONNECT A") fails :live
+  expect bench.send("output off\nDISCONNECT A") == "OK"
+}
+
+// ## The source
+
+test "each setting leaves the others alone" {
+  var bench = Bench()
+  expect bench.send("VOLTAGE 230\nCURRENT 5\nPHASE -60\nVOLTAGE 120.5\nSTATUS")
+    == "OK output=off voltage=120.500 current=5.000 phase=-60.000 power=301.250000"
+}
+
+test "the weakest meter limits the current until it's disconnected" {
+  var bench = Bench()
+  expect bench.send("CONNECT A 1000 60 1\nCONNECT weak 1000 6 1\nCONNECT C 1000 100 1") == "OK"
+  expect bench.send("CURRENT 6") == "OK"
+  expect bench.send("CURRENT 6.001") fails :overcurrent
+  expect bench.send("STATUS").contains(" current=6.000 ")
+  expect bench.send("DISCONNECT weak\nCURRENT 60") == "OK"
+  expect bench.send("CURRENT 60.001") fails :overcurrent
+}
+
+test "a meter that's too weak for the current can't be connected" {
+  var bench = Bench()
+  expect bench.send("CURRENT 10\nCONNECT A 1000 10 1") == "OK"
+  expect bench.send("CONNECT B 1000 9.999 1") fails :overcurrent
+}

@@ -1,11 +1,19 @@
 // Parses a line into a command. Each number's range is checked here, where it comes in.
 import ./nameplate { Limit, MeterConstant, Nameplate, Rating, Serial }
 import ./refusal { Refusal }
-import ./units { Percent, Thousandths }
+import ./units { Amps, Degrees, Percent, Thousandths, Volts }
 
-pub type Command = connect(Nameplate) | disconnect(Serial) | meters
+pub type Command =
+  | connect(Nameplate)
+  | disconnect(Serial)
+  | meters
+  | voltage(Volts)
+  | current(Amps)
+  | phase(Degrees)
+  | output(is_on: Bool)
+  | status
 
-type Verb = connect | disconnect | meters
+type Verb = connect | disconnect | meters | voltage | current | phase | output | status
 
 pub fn parse(line: Str) -> Command fails Refusal {
   words = line.words().list()
@@ -15,15 +23,30 @@ pub fn parse(line: Str) -> Command fails Refusal {
     (:connect, [serial, constant, rating, limit]) => :connect(Nameplate {
       serial: Serial.of(serial) else fail Refusal.value,
       constant: MeterConstant.of(parse_whole(constant)) else fail Refusal.value,
-      rating: Rating.of(parse_decimal<Thousandths>(rating)) else fail Refusal.value,
-      limit: Limit.of(parse_decimal<Percent>(limit)) else fail Refusal.value,
+      rating: Rating.of(parse_thousandths(rating)) else fail Refusal.value,
+      limit: Limit.of(parse_percent(limit)) else fail Refusal.value,
     })
     (:disconnect, [serial]) => :disconnect(Serial.of(serial) else fail Refusal.value)
     (:meters, []) => :meters
+    (:voltage, [volts]) => :voltage(Volts.of(parse_thousandths(volts)) else fail Refusal.value)
+    (:current, [amps]) => :current(Amps.of(parse_thousandths(amps)) else fail Refusal.value)
+    (:phase, [angle]) => :phase(Degrees.of(parse_thousandths(angle)) else fail Refusal.value)
+    (:output, [position]) => :output(parse_switch(position))
+    (:status, []) => :status
     else => fail Refusal.arguments
   }
 }
 
 fn parse_whole(word: Str) -> Int { word.parse_digits(10) else fail Refusal.value }
 
-fn parse_decimal<D: Decimal>(word: Str) -> D { D.read(word) else fail Refusal.value }
+fn parse_thousandths(word: Str) -> Thousandths { Thousandths.read(word) else fail Refusal.value }
+
+fn parse_percent(word: Str) -> Percent { Percent.read(word) else fail Refusal.value }
+
+fn parse_switch(word: Str) -> Bool {
+  match word.lower_ascii() {
+    "on" => true
+    "off" => false
+    else => fail Refusal.value
+  }
+}

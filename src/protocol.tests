@@ -26,6 +26,11 @@ test "a nameplate is refused beyond its ranges" {
   }
 }
 
+test "a setting is refused beyond the source's range" {
+  expect parse("{each("VOLTAGE", "CURRENT")} {each("-0.001", "1000.001", "5A")}") fails :value
+  expect parse(each("PHASE 360.001", "PHASE -360.001", "OUTPUT 1")) fails :value
+}
+
 test "no arguments make the parser panic" (verb: Verb, arguments: List<Text>) {
   _ = parse("{verb.name} {arguments.join(" ")}") catch refusal {
     expect refusal is :arguments | :value

@@ -7,6 +7,8 @@ pub table Refusal | explanation: Str {
   duplicate       | "that meter is already connected"
   row_full        | "the row has no free place"
   no_meter        | "that meter isn't connected"
+  live            | "turn the output off before changing the row"
+  overcurrent     | "the current would be above a meter's rating"
 }
 
 pub fn Refusal.reply(self) -> Text { "ERR {@name} {@explanation}" }

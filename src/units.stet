@@ -1,7 +1,12 @@
 // The quantities that the bench works in. All of them are exact.
 
 pub type Thousandths = Decimal(3)
+pub type Volts = Thousandths where 0 <= it <= 1000
 pub type Amps = Thousandths where 0 <= it <= 1000
+pub type Degrees = Thousandths where -360 <= it <= 360
+
+pub type Millionths = Decimal(6)
+pub type Watts = Millionths where 0 <= it <= 1_000_000
 
 // One unit of a Percent is one part per million.
 pub type Percent = Decimal(4)

@@ -1,0 +1,18 @@
+// What the source is set to, and the power that it makes.
+import ./units { Amps, Degrees, Millionths, Volts, Watts }
+
+pub data Load {
+  voltage: Volts = 0,
+  current: Amps = 0,
+  phase: Degrees = 0,  // How far the current lags the voltage.
+}
+
+// Returns the size of the active power. The meters and the reference count it in either direction.
+pub fn Load.power(self) -> Watts {
+  apparent = F64(@voltage.units * @current.units)
+  microwatts =
+    (apparent * @radians().cos().abs()).round().to_int() else panic("a cosine is between -1 and 1")
+  Millionths.units(microwatts)
+}
+
+pub fn Load.radians(self) -> F64 { (F64(@phase.units) / 1000).to_radians() }
