@@ -2,31 +2,29 @@
 import ./load { Load }
 import ./nameplate { Nameplate, Serial }
 import ./refusal { Refusal }
+import ./source { Source }
+import ./units { Seconds }
 
 const max_meters = 256
 
-pub type Bench {
-  pub readonly meters: List<Nameplate> = [],
-  pub readonly load: Load = Load {},
-  pub readonly is_on: Bool = false,
-}
+pub type Bench { pub readonly meters: List<Nameplate> = [], pub readonly source: Source = Source() }
   // The current is never above the rating of any meter that's connected.
-  claim every meter in @meters { @load.current <= meter.rating }
+  claim every meter in @meters { @source.load.current <= meter.rating }
 
 pub fn Bench.new() -> Bench { Bench {} }
 
 // ## The row
 
 pub fn Bench.connect(edit self, plate: Nameplate) {
-  if @is_on { fail Refusal.live }
+  if @source.is_on { fail Refusal.live }
   if @meters.any(meter => meter.serial == plate.serial) { fail Refusal.duplicate }
   if @meters.size >= max_meters { fail Refusal.row_full }
-  if @load.current > plate.rating { fail Refusal.overcurrent }
+  if @source.load.current > plate.rating { fail Refusal.overcurrent }
   @meters.push(plate)
 }
 
 pub fn Bench.disconnect(edit self, serial: Serial) {
-  if @is_on { fail Refusal.live }
+  if @source.is_on { fail Refusal.live }
   place = @meters.find_where(meter => meter.serial == serial) else fail Refusal.no_meter
   _ = @meters.remove(place)
 }
@@ -35,10 +33,14 @@ pub fn Bench.disconnect(edit self, serial: Serial) {
 
 pub fn Bench.set_load(edit self, load: Load) {
   claim succeeds == (old @meters).all(meter => load.current <= meter.rating)
-  claim if succeeds { @load == load } else { identical(self, old self) }
+  claim if succeeds { @source.load == load } else { identical(self, old self) }
 
   if @meters.any(meter => load.current > meter.rating) { fail Refusal.overcurrent }
-  @load = load
+  @source.set(load, @source.is_on)
 }
 
-pub fn Bench.set_output(edit self, is_on: Bool) { @is_on = is_on }
+pub fn Bench.set_output(edit self, is_on: Bool) { @source.set(@source.load, is_on) }
+
+// ## Time
+
+pub fn Bench.advance(edit self, elapsed: Seconds) { @source.advance(elapsed) }

@@ -3,6 +3,7 @@ import ./bench { Bench }
 import ./load { Load }
 import ./nameplate { Nameplate }
 import ./protocol { Command }
+import ./reference
 
 // Returns the reply, without its last newline.
 pub fn carry_out(edit bench: Bench, command: Command) -> Text {
@@ -10,11 +11,12 @@ pub fn carry_out(edit bench: Bench, command: Command) -> Text {
     :connect(plate) => bench.connect(plate)
     :disconnect(serial) => bench.disconnect(serial)
     :meters => return listing(bench.meters.map(meter_line))
-    :voltage(voltage) => bench.set_load(Load { ..bench.load, voltage })
-    :current(current) => bench.set_load(Load { ..bench.load, current })
-    :phase(phase) => bench.set_load(Load { ..bench.load, phase })
+    :voltage(voltage) => bench.set_load(Load { ..bench.source.load, voltage })
+    :current(current) => bench.set_load(Load { ..bench.source.load, current })
+    :phase(phase) => bench.set_load(Load { ..bench.source.load, phase })
     :output(is_on) => bench.set_output(is_on)
     :status => return status(bench)
+    :skip(time) => bench.advance(time)
   }
 
   "OK"
@@ -31,7 +33,19 @@ fn meter_line(plate: Nameplate) -> Text {
 }
 
 fn status(bench: Bench) -> Text {
-  load = bench.load
-  "OK output={if bench.is_on { "on" } else { "off" }} voltage={load.voltage}"
-    + " current={load.current} phase={load.phase} power={load.power()}"
+  source = bench.source
+  output = if not source.is_on {
+    "off"
+  } else if source.is_settling() {
+    "settling"
+  } else {
+    "steady"
+  }
+
+  "OK output={output} {load_fields(source.load)} power={source.power()}"
+    + " reference={reference.count_at(source.delivered)}"
+}
+
+fn load_fields(load: Load) -> Text {
+  "voltage={load.voltage} current={load.current} phase={load.phase}"
 }

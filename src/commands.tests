@@ -7,6 +7,13 @@ fn Bench.send(edit self, lines: Str) -> Text {
   reply
 }
 
+// Returns the value of the reply's first `name=value`.
+fn field(reply: Str, name: Str) -> Text {
+  word = reply.words().first_where(word => word.starts_with("{name}="))
+    else panic("the reply has no such field")
+  word[name.size + 1..]
+}
+
 // ## The row
 
 test "meters are listed in the order that they were connected" {
@@ -46,8 +53,34 @@ test "the row can't be changed while the output is on" {
 
 test "each setting leaves the others alone" {
   var bench = Bench()
-  expect bench.send("VOLTAGE 230\nCURRENT 5\nPHASE -60\nVOLTAGE 120.5\nSTATUS")
-    == "OK output=off voltage=120.500 current=5.000 phase=-60.000 power=301.250000"
+  expect bench.send("VOLTAGE 230\nCURRENT 5\nPHASE -60\nVOLTAGE 120.5") == "OK"
+  expect bench.send("OUTPUT ON\nSKIP 2\nSTATUS")
+    .starts_with("OK output=steady voltage=120.500 current=5.000 phase=-60.000 power=301.250000 ")
+}
+
+// At this load, the reference counts once in each millisecond.
+const load_3600_watts = "VOLTAGE 240\nCURRENT 15\nOUTPUT ON"
+
+test "the source settles for two seconds after each change" {
+  var bench = Bench()
+  expect bench.send("{load_3600_watts}\nSKIP {each("1", "10")}") == "OK"
+  expect bench.send(each("VOLTAGE 230", "CURRENT 1", "PHASE 60", "OUTPUT OFF\nOUTPUT ON")) == "OK"
+  expect field(bench.send("SKIP 1.999\nSTATUS"), "output") == "settling"
+  expect field(bench.send("SKIP 0.001\nSTATUS"), "output") == "steady"
+}
+
+test "repeating a setting doesn't disturb the source" {
+  var bench = Bench()
+  expect bench.send("{load_3600_watts}\nSKIP 2\n{load_3600_watts}") == "OK"
+  expect field(bench.send("STATUS"), "output") == "steady"
+}
+
+test "the reference counts at half speed while settling, and stops with the output" {
+  var bench = Bench()
+  expect field(bench.send("{load_3600_watts}\nSKIP 1\nSTATUS"), "power") == "1800.000000"
+  expect field(bench.send("SKIP 4\nSTATUS"), "reference") == "4000"
+  expect bench.send("OUTPUT OFF\nSKIP 100\nSTATUS")
+    == "OK output=off voltage=240.000 current=15.000 phase=0.000 power=0.000000 reference=4000"
 }
 
 test "the weakest meter limits the current until it's disconnected" {

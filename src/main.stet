@@ -1,4 +1,4 @@
-// bench --listen HOST:PORT
+// bench --listen HOST:PORT [--speed N]
 //
 // A simulated bench for calibrating electricity meters. README.md lists the commands.
 
@@ -6,17 +6,19 @@ import cli
 import net
 import tasks
 import server/listener
+import ./clock { Speed }
 import ./state { Shared }
 import ./talk
 
 data Options is cli.Cli {
   listen: net.Address,  // where callers connect
+  speed: Speed = 1,     // bench seconds for each real second, or 0 to move only by SKIP
 }
 
 // The exit code is 2 for a bad option, and 1 for any other failure.
 fn main() {
-  Options { listen: address } = cli.read<Options>("bench")
-  with Shared = state.new() {
+  Options { listen: address, speed } = cli.read<Options>("bench")
+  with Shared = state.new(speed) {
     has_listened = listener.serve(
       address.host,
       address.port,

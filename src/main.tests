@@ -1,10 +1,10 @@
 // These tests run the real main on a simulated network and clock, so a wait takes no time and a
 // race can be repeated.
 import tasks
-import server/scenarios { checkpoint, send_sigterm, write_bytes }
+import server/scenarios { checkpoint, send_sigterm, wait, write_bytes }
 
-fn with_server(scenario: fn()) {
-  scenarios.run(main, settings: ["--listen", "127.0.0.1:8090"], scenario)
+fn with_server(speed: Speed = 0, scenario: fn()) {
+  scenarios.run(main, settings: ["--listen", "127.0.0.1:8090", "--speed", "{speed}"], scenario)
 }
 
 // Sends text on the named connection, which stays open, and returns what arrives within a second.
@@ -40,6 +40,15 @@ test "only one of the callers who connect a meter at once succeeds" with scenari
       simulate(only: [], () => tasks.map_index(3, i => send("caller-{i}", "CONNECT A 1000 60 1\n")))
     expect replies.count(reply => reply == "OK\n") == 1
     expect replies.count(reply => reply.starts_with("ERR duplicate")) == 2
+  })
+}
+
+test "the source settles by itself, unless the clock is stopped" with scenarios {
+  (speed, output) = each((1, "steady"), (0, "settling"))
+  with_server(speed, () => {
+    expect send("a", "OUTPUT ON\nSTATUS\n").contains("output=settling")
+    wait(2s)
+    expect send("a", "STATUS\n").contains("output={output}")
   })
 }
 

@@ -1,7 +1,10 @@
 // Parses a line into a command. Each number's range is checked here, where it comes in.
 import ./nameplate { Limit, MeterConstant, Nameplate, Rating, Serial }
 import ./refusal { Refusal }
-import ./units { Amps, Degrees, Percent, Thousandths, Volts }
+import ./units { Amps, Degrees, Percent, Seconds, Thousandths, Volts }
+
+// With this bound, no caller could send enough commands to overflow the source's total.
+pub type Skip = Seconds where it <= 1_000_000_000
 
 pub type Command =
   | connect(Nameplate)
@@ -12,8 +15,9 @@ pub type Command =
   | phase(Degrees)
   | output(is_on: Bool)
   | status
+  | skip(Skip)
 
-type Verb = connect | disconnect | meters | voltage | current | phase | output | status
+type Verb = connect | disconnect | meters | voltage | current | phase | output | status | skip
 
 pub fn parse(line: Str) -> Command fails Refusal {
   words = line.words().list()
@@ -33,6 +37,7 @@ pub fn parse(line: Str) -> Command fails Refusal {
     (:phase, [angle]) => :phase(Degrees.of(parse_thousandths(angle)) else fail Refusal.value)
     (:output, [position]) => :output(parse_switch(position))
     (:status, []) => :status
+    (:skip, [seconds]) => :skip(Skip.of(parse_thousandths(seconds)) else fail Refusal.value)
     else => fail Refusal.arguments
   }
 }

@@ -31,6 +31,10 @@ test "a setting is refused beyond the source's range" {
   expect parse(each("PHASE 360.001", "PHASE -360.001", "OUTPUT 1")) fails :value
 }
 
+test "time can't be skipped backward, or without bound" {
+  expect parse(each("SKIP -0.001", "SKIP 1000000000.001")) fails :value
+}
+
 test "no arguments make the parser panic" (verb: Verb, arguments: List<Text>) {
   _ = parse("{verb.name} {arguments.join(" ")}") catch refusal {
     expect refusal is :arguments | :value

@@ -2,16 +2,23 @@
 // the bench stays as it was and the other connections carry on.
 import shared_state { SharedState }
 import ./bench { Bench }
+import ./clock { BenchClock, Speed }
 import ./commands
 import ./protocol { Command }
 
 pub shared port Shared = SharedState<State>
 
-pub type State { bench: Bench }
+pub type State { bench: Bench, clock: BenchClock }
 
-pub fn new() -> SharedState<State> { shared_state.new(State { bench: Bench() }) }
+pub fn new(speed: Speed) -> SharedState<State> {
+  shared_state.new(State { bench: Bench(), clock: BenchClock(Clock.monotonic(), speed) })
+}
 
-// Returns the reply. No other command runs in the meantime.
+// Returns the reply. No other command runs in the meantime. Nothing runs between commands either,
+// so each one first brings the bench up to the present.
 pub fn carry_out(command: Command) -> Text {
-  shared_state.change(Shared, (state, _) => commands.carry_out(edit state.bench, command))
+  shared_state.change(Shared, (state, _) => {
+    state.bench.advance(state.clock.tick(Clock.monotonic()))
+    commands.carry_out(edit state.bench, command)
+  })
 }

@@ -4,9 +4,15 @@ pub type Thousandths = Decimal(3)
 pub type Volts = Thousandths where 0 <= it <= 1000
 pub type Amps = Thousandths where 0 <= it <= 1000
 pub type Degrees = Thousandths where -360 <= it <= 360
+pub type Seconds = Thousandths where it >= 0  // These are on the bench's clock.
 
 pub type Millionths = Decimal(6)
 pub type Watts = Millionths where 0 <= it <= 1_000_000
 
 // One unit of a Percent is one part per million.
 pub type Percent = Decimal(4)
+
+// Energy is in nanojoules, which are microwatts times milliseconds.
+pub type Energy = i128 where it >= 0
+
+pub fn energy_of(power: Watts, time: Seconds) -> Energy { i128(power.units) * time.units }

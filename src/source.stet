@@ -1,0 +1,48 @@
+// The source, which drives the same energy through every meter and the reference.
+import ./load { Load }
+import ./units { energy_of, Energy, Millionths, Seconds, Watts }
+
+const settling_time: Seconds = 2
+
+pub type Source {
+  pub readonly load: Load = Load {},
+  pub readonly is_on: Bool = false,
+  pub readonly settling_left: Seconds = 0,
+
+  // All the energy that it has given. A flash is placed by what this reads when it comes, which is
+  // exact however coarse the clock is.
+  pub readonly delivered: Energy = 0,
+}
+
+pub fn Source.new() -> Source { Source {} }
+
+pub fn Source.is_settling(self) -> Bool { @settling_left > 0 }
+
+// The power that it gives once it has settled.
+pub fn Source.steady_power(self) -> Watts {
+  if @is_on { @load.power() } else { 0 }
+}
+
+// It comes up from nothing after each change, so it averages half of its power on the way.
+fn Source.settling_power(self) -> Watts { Millionths.units(@steady_power().units / 2) }
+
+pub fn Source.power(self) -> Watts {
+  if @is_settling() { @settling_power() } else { @steady_power() }
+}
+
+pub fn Source.set(edit self, load: Load, is_on: Bool) {
+  claim @load == load and @is_on == is_on and @delivered == old @delivered
+  claim if is_on and (load != old @load or not old @is_on) { @settling_left == 2 }
+
+  if load == @load and is_on == @is_on { return }
+  @load = load
+  @is_on = is_on
+  @settling_left = if is_on { settling_time } else { 0 }
+}
+
+pub fn Source.advance(edit self, elapsed: Seconds) {
+  settling: Seconds = min(elapsed, @settling_left)
+  @delivered += energy_of(@settling_power(), settling)
+    + energy_of(@steady_power(), elapsed - settling)
+  @settling_left -= settling
+}
