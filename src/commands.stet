@@ -1,16 +1,17 @@
 // Carries out a command on the bench, and words its reply.
 import ./bench { Bench }
 import ./load { Load }
-import ./nameplate { Nameplate }
+import ./meter { Meter }
 import ./protocol { Command }
 import ./reference
+import ./units { Energy }
 
 // Returns the reply, without its last newline.
 pub fn carry_out(edit bench: Bench, command: Command) -> Text {
   match command {
     :connect(plate) => bench.connect(plate)
     :disconnect(serial) => bench.disconnect(serial)
-    :meters => return listing(bench.meters.map(meter_line))
+    :meters => return listing(bench.meters.map(meter => meter_line(meter, bench.source.delivered)))
     :voltage(voltage) => bench.set_load(Load { ..bench.source.load, voltage })
     :current(current) => bench.set_load(Load { ..bench.source.load, current })
     :phase(phase) => bench.set_load(Load { ..bench.source.load, phase })
@@ -28,8 +29,10 @@ fn listing(lines: [Text]) -> Text {
   reply
 }
 
-fn meter_line(plate: Nameplate) -> Text {
+fn meter_line(meter: Meter, delivered: Energy) -> Text {
+  plate = meter.plate
   "serial={plate.serial} constant={plate.constant} rating={plate.rating} limit={plate.limit}"
+    + " flashes={meter.total_flashes(delivered)}"
 }
 
 fn status(bench: Bench) -> Text {

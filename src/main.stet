@@ -1,4 +1,4 @@
-// bench --listen HOST:PORT [--speed N]
+// bench --listen HOST:PORT [--speed N] [--seed N]
 //
 // A simulated bench for calibrating electricity meters. README.md lists the commands.
 
@@ -13,12 +13,13 @@ import ./talk
 data Options is cli.Cli {
   listen: net.Address,  // where callers connect
   speed: Speed = 1,     // bench seconds for each real second, or 0 to move only by SKIP
+  seed: Int?,           // decides the meters' hidden errors (random by default)
 }
 
 // The exit code is 2 for a bad option, and 1 for any other failure.
 fn main() {
-  Options { listen: address, speed } = cli.read<Options>("bench")
-  with Shared = state.new(speed) {
+  Options { listen: address, speed, seed } = cli.read<Options>("bench")
+  with Shared = state.new(seed else Random.below(Int.max_value()), speed) {
     has_listened = listener.serve(
       address.host,
       address.port,

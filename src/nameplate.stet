@@ -1,5 +1,5 @@
 // What's printed on a meter, which is all that the bench knows of it before a run.
-import ./units { Amps, Percent }
+import ./units { Amps, kilowatt_hour, Percent }
 
 pub type Serial = Text where is_serial(it)
 pub type MeterConstant = Int where 1 <= it <= 100_000
@@ -12,6 +12,11 @@ pub data Nameplate {
   rating: Rating,           // The most current that it can take.
   limit: Limit,             // How far it may be off, either way.
 }
+
+// A meter's spacing is the energy between its flashes. The bench relies on that being within a
+// factor of 5/4 of what the constant says.
+pub fn Nameplate.shortest_spacing(self) -> Int { kilowatt_hour * 4 / 5 / @constant }
+pub fn Nameplate.longest_spacing(self) -> Int { kilowatt_hour * 5 / 4 / @constant }
 
 fn is_serial(text: Str) -> Bool {
   1 <= text.size <= 64 and text.bytes.all(c => c is 'a'..='z' | 'A'..='Z' | '0'..='9' | '-' | '_')

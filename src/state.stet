@@ -10,8 +10,8 @@ pub shared port Shared = SharedState<State>
 
 pub type State { bench: Bench, clock: BenchClock }
 
-pub fn new(speed: Speed) -> SharedState<State> {
-  shared_state.new(State { bench: Bench(), clock: BenchClock(Clock.monotonic(), speed) })
+pub fn new(seed: Int, speed: Speed) -> SharedState<State> {
+  shared_state.new(State { bench: Bench(seed), clock: BenchClock(Clock.monotonic(), speed) })
 }
 
 // Returns the reply. No other command runs in the meantime. Nothing runs between commands either,

@@ -11,8 +11,10 @@ pub type Watts = Millionths where 0 <= it <= 1_000_000
 
 // One unit of a Percent is one part per million.
 pub type Percent = Decimal(4)
+pub const million = 1_000_000
 
 // Energy is in nanojoules, which are microwatts times milliseconds.
 pub type Energy = i128 where it >= 0
+pub const kilowatt_hour = 3_600_000_000_000_000
 
 pub fn energy_of(power: Watts, time: Seconds) -> Energy { i128(power.units) * time.units }

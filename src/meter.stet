@@ -1,0 +1,56 @@
+// A meter under test. Its errors are private to this module, so other code sees only its flashes.
+import random
+import sha256
+import ./flaws { Flaws, HiddenError }
+import ./load { Load }
+import ./nameplate { Nameplate }
+import ./units { Energy, kilowatt_hour, million }
+
+pub type Meter {
+  pub readonly plate: Nameplate,
+  flaws: Flaws,
+
+  // At the present load, it flashes when the source has delivered `first_flash`, and again after
+  // each further `spacing`.
+  first_flash: Energy,
+  spacing: Int,
+  flashes_at_earlier_loads: i128 = 0,
+}
+  claim @plate.shortest_spacing() <= @spacing <= @plate.longest_spacing()
+
+// A seed and a serial always give the same flaws. The meter starts partway to its first flash.
+pub fn Meter.new(plate: Nameplate, seed: Int, load: Load, delivered: Energy) -> Meter {
+  claim result.plate == plate
+
+  digest = sha256.sha256("{seed} {plate.serial}")
+  var rng = random.new(digest.be64(0) else panic("a digest has 32 bytes"))
+  flaws = Flaws.draw(edit rng)
+  spacing = spacing_with(plate, flaws.error_at(plate, load))
+  Meter { plate, flaws, first_flash: delivered + 1 + rng.below(spacing), spacing }
+}
+
+// A meter that reads high flashes too often.
+fn spacing_with(plate: Nameplate, error: HiddenError) -> Int {
+  claim plate.shortest_spacing() <= result <= plate.longest_spacing()
+
+  Int(i128(kilowatt_hour) * million / (million + error.units)) / plate.constant
+}
+
+// The flash that's already on its way stays where it is, and the new load spaces the later ones.
+pub fn Meter.change_load(edit self, load: Load, delivered: Energy) {
+  claim @plate == old @plate
+
+  flashes = @flashes_at_this_load(delivered)
+  @flashes_at_earlier_loads += flashes
+  @first_flash += flashes * @spacing
+  @spacing = spacing_with(@plate, @flaws.error_at(@plate, load))
+}
+
+fn Meter.flashes_at_this_load(self, delivered: Energy) -> i128 {
+  if delivered < @first_flash { 0 } else { (delivered - @first_flash) / @spacing + 1 }
+}
+
+// How often it has flashed since it was connected.
+pub fn Meter.total_flashes(self, delivered: Energy) -> i128 {
+  @flashes_at_earlier_loads + @flashes_at_this_load(delivered)
+}
