@@ -4,7 +4,7 @@ import sha256
 import ./flaws { Flaws, HiddenError }
 import ./load { Load }
 import ./nameplate { Nameplate }
-import ./units { Energy, kilowatt_hour, million }
+import ./units { Energy, kilowatt_hour, million, Window }
 
 pub type Meter {
   pub readonly plate: Nameplate,
@@ -46,6 +46,8 @@ pub fn Meter.change_load(edit self, load: Load, delivered: Energy) {
   @spacing = spacing_with(@plate, @flaws.error_at(@plate, load))
 }
 
+// ## What the bench can see
+
 fn Meter.flashes_at_this_load(self, delivered: Energy) -> i128 {
   if delivered < @first_flash { 0 } else { (delivered - @first_flash) / @spacing + 1 }
 }
@@ -53,4 +55,34 @@ fn Meter.flashes_at_this_load(self, delivered: Energy) -> i128 {
 // How often it has flashed since it was connected.
 pub fn Meter.total_flashes(self, delivered: Energy) -> i128 {
   @flashes_at_earlier_loads + @flashes_at_this_load(delivered)
+}
+
+// A meter's flashes from `first` to `last`, which are `intervals` flashes apart.
+pub data FlashTrain { first: Energy, last: Energy, intervals: Int }
+
+// Returns none unless the meter flashes at least twice in the window.
+pub fn Meter.flashes_in(self, window: Window) -> FlashTrain? {
+  claim if result is some(train) { window.after < train.first < train.last <= window.until }
+  claim if result is some(train) {
+    train.last - train.first == train.intervals * @true_spacing()
+  }
+
+  before = @flashes_at_this_load(window.after)
+  intervals = @flashes_at_this_load(window.until) - before - 1
+  if intervals < 1 { return none }
+  first = @first_flash + before * @spacing
+  FlashTrain { first, last: first + intervals * @spacing, intervals: Int(intervals) }
+}
+
+// ## The truth, for claims
+
+pub spec fn Meter.true_spacing(self) -> Int { @spacing }
+
+// These two compare the meter's exact error at the present load with one in parts per million.
+pub spec fn Meter.is_error_above(self, error: Int) -> Bool {
+  kilowatt_hour * million > (million + error) * @plate.constant * @spacing
+}
+
+pub spec fn Meter.is_error_below(self, error: Int) -> Bool {
+  kilowatt_hour * million < (million + error) * @plate.constant * @spacing
 }

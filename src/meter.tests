@@ -23,3 +23,13 @@ test "a change of load neither adds a flash nor loses one" (seed: Int, load: Loa
   expect meter.total_flashes(next_flash) == flashes + 1
   expect meter.total_flashes(next_flash + meter.spacing) == flashes + 2
 }
+
+test "a window takes a flash at its end, but not one at its start" {
+  meter = Meter(plate, 1, Load {}, 0)
+  flashes: List<Energy> = List.filled_by(3, i => meter.first_flash + meter.spacing * i)
+  expect meter.flashes_in(Window { after: flashes[0], until: flashes[2] })
+    == FlashTrain { first: flashes[1], last: flashes[2], intervals: 1 }
+  expect meter.flashes_in(Window { after: flashes[0] - 1, until: flashes[2] - 1 })
+    == FlashTrain { first: flashes[0], last: flashes[1], intervals: 1 }
+  expect meter.flashes_in(Window { after: flashes[0], until: flashes[2] - 1 }) is none
+}

@@ -18,3 +18,6 @@ pub type Energy = i128 where it >= 0
 pub const kilowatt_hour = 3_600_000_000_000_000
 
 pub fn energy_of(power: Watts, time: Seconds) -> Energy { i128(power.units) * time.units }
+
+// A stretch of the energy that the source delivers. It leaves out `after`, and includes `until`.
+pub data Window { after: Energy, until: Energy }

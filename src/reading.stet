@@ -1,0 +1,117 @@
+// Works out a meter's error from its flashes and the reference's counts, and judges it.
+import ./meter { FlashTrain, Meter }
+import ./nameplate { Nameplate }
+import ./reference { count_at, counts_per_kwh, energy_per_count }
+import ./units { kilowatt_hour, million, Percent, Window }
+
+pub data Reading {
+  plate: Nameplate,
+  train: FlashTrain,  // The rest is worked out from these flashes alone.
+  counts: Int,        // The reference counted these between the first flash and the last.
+  error: Percent,
+  uncertainty: Percent,
+}
+
+// The count starts and stops on a flash, so the meter's side is exact, and the reference's is off
+// by less than one.
+pub fn measure(meter: Meter, window: Window) -> Reading {
+  claim result.plate == meter.plate
+  claim window.after < result.train.first < result.train.last <= window.until
+
+  // The true error is within the uncertainty of the reported one.
+  claim result.covers_error_of(meter)
+
+  // A bad meter never passes, and a good one never fails.
+  claim deserves(meter, result.verdict())
+
+  train = meter.flashes_in(window) else panic("a run is long enough for two flashes")
+  reading = compare_with_reference(meter.plate, train)
+
+  spec low = reading.lowest_ratio() * meter.plate.constant
+  spec high = reading.highest_ratio() * meter.plate.constant
+  proof one_count_is_enough(train.intervals, meter.true_spacing(), reading.counts, low, high)
+  proof verdict_is_right(meter, reading)
+  reading
+}
+
+fn compare_with_reference(plate: Nameplate, train: FlashTrain) -> Reading {
+  require train.intervals >= 1, count_at(train.last) - count_at(train.first) >= 2
+  claim result.plate == plate and result.train == train
+  claim result.counts == count_at(train.last) - count_at(train.first)
+
+  // The uncertainty covers one count more and one count less.
+  claim result.lowest_ratio() * plate.constant * (result.counts + 1)
+    <= train.intervals * counts_per_kwh * million
+  claim result.highest_ratio() * plate.constant * (result.counts - 1)
+    >= train.intervals * counts_per_kwh * million
+
+  counts = Int(count_at(train.last) - count_at(train.first))
+
+  // The meter's energy over the reference's, to the nearest part per million.
+  metered = i128(train.intervals) * counts_per_kwh * million
+  actual = i128(counts) * plate.constant
+  ratio = Int((2 * metered + actual) / (2 * actual))
+
+  // The most that one count could move the ratio. Each `+ 1` allows for the ratio's rounding.
+  uncertainty = (ratio + 1).ceil_div(counts - 1) + 1
+
+  prove ratio >= 0 and (ratio - 1) * actual <= metered <= (ratio + 1) * actual
+  prove (uncertainty - 1) * (counts - 1) >= ratio + 1
+  proof mul_monotonic((ratio - uncertainty) * (counts + 1), (ratio - 1) * counts, plate.constant)
+  proof mul_monotonic((ratio + 1) * counts, (ratio + uncertainty) * (counts - 1), plate.constant)
+  Reading {
+    plate,
+    train,
+    counts,
+    error: Percent.units(ratio - million),
+    uncertainty: Percent.units(uncertainty),
+  }
+}
+
+pub type Verdict = pass | fail | unsure
+
+pub fn Reading.verdict(self) -> Verdict {
+  claim (result is :pass)
+    == (-@plate.limit < @error - @uncertainty and @error + @uncertainty < @plate.limit)
+
+  if @error.abs() + @uncertainty < @plate.limit { return :pass }
+  if @error.abs() - @uncertainty >= @plate.limit { :fail } else { :unsure }
+}
+
+// ## Proofs
+
+spec fn Reading.lowest_ratio(self) -> Int { million + @error.units - @uncertainty.units }
+spec fn Reading.highest_ratio(self) -> Int { million + @error.units + @uncertainty.units }
+
+spec fn Reading.covers_error_of(self, meter: Meter) -> Bool {
+  meter.is_error_above(@error.units - @uncertainty.units)
+    and meter.is_error_below(@error.units + @uncertainty.units)
+}
+
+spec fn deserves(meter: Meter, verdict: Verdict) -> Bool {
+  limit = meter.plate.limit.units
+  match verdict {
+    :pass => meter.is_error_above(-limit) and meter.is_error_below(limit)
+    :fail => meter.is_error_below(-limit) or meter.is_error_above(limit)
+    :unsure => true
+  }
+}
+
+proof fn verdict_is_right(meter: Meter, reading: Reading) {
+  require reading.plate == meter.plate, reading.covers_error_of(meter)
+  claim deserves(meter, reading.verdict())
+}
+
+// Bounds that hold for one count more and one count less also hold for the exact energy.
+proof fn one_count_is_enough(flashes: Int, spacing: Int, counts: Int, low: Int, high: Int) {
+  require flashes >= 1, counts >= 2
+  require (flashes * spacing - counts * energy_per_count).abs() < energy_per_count
+  require low * (counts + 1) <= flashes * counts_per_kwh * million <= high * (counts - 1)
+  claim low * spacing < kilowatt_hour * million < high * spacing
+
+  prove spacing > 0 and high > 0
+  prove high * (counts - 1) * energy_per_count < high * flashes * spacing
+  prove if low > 0 {
+    low * flashes * spacing < low * (counts + 1) * energy_per_count
+  }
+}
