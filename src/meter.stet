@@ -20,7 +20,7 @@ pub type Meter {
 
 // A seed and a serial always give the same flaws. The meter starts partway to its first flash.
 pub fn Meter.new(plate: Nameplate, seed: Int, load: Load, delivered: Energy) -> Meter {
-  claim result.plate == plate
+  claim result.plate == plate and result.is_turning_by(delivered)
 
   digest = sha256.sha256("{seed} {plate.serial}")
   var rng = random.new(digest.be64(0) else panic("a digest has 32 bytes"))
@@ -39,6 +39,7 @@ fn spacing_with(plate: Nameplate, error: HiddenError) -> Int {
 // The flash that's already on its way stays where it is, and the new load spaces the later ones.
 pub fn Meter.change_load(edit self, load: Load, delivered: Energy) {
   claim @plate == old @plate
+  claim if (old self).is_turning_by(delivered) { @is_turning_by(delivered) }
 
   flashes = @flashes_at_this_load(delivered)
   @flashes_at_earlier_loads += flashes
@@ -67,6 +68,12 @@ pub fn Meter.flashes_in(self, window: Window) -> FlashTrain? {
     train.last - train.first == train.intervals * @true_spacing()
   }
 
+  // Less than one flash's energy is lost at each end.
+  spec least_span = window.until - window.after - 2 * @plate.longest_spacing()
+  claim if @is_turning_by(window.after) and least_span >= 0 {
+    result is some(train) and train.last - train.first > least_span
+  }
+
   before = @flashes_at_this_load(window.after)
   intervals = @flashes_at_this_load(window.until) - before - 1
   if intervals < 1 { return none }
@@ -75,6 +82,11 @@ pub fn Meter.flashes_in(self, window: Window) -> FlashTrain? {
 }
 
 // ## The truth, for claims
+
+// Whether its next flash is no further off than any two of its flashes could be.
+pub spec fn Meter.is_turning_by(self, delivered: Int) -> Bool {
+  @first_flash <= delivered + @plate.longest_spacing()
+}
 
 pub spec fn Meter.true_spacing(self) -> Int { @spacing }
 
@@ -85,4 +97,12 @@ pub spec fn Meter.is_error_above(self, error: Int) -> Bool {
 
 pub spec fn Meter.is_error_below(self, error: Int) -> Bool {
   kilowatt_hour * million < (million + error) * @plate.constant * @spacing
+}
+
+// No meter is fast by more than a quarter.
+pub proof fn error_is_bounded(meter: Meter, error: Int) {
+  require meter.is_error_above(error)
+  claim error <= million / 4
+
+  prove meter.plate.constant * meter.spacing > kilowatt_hour * 4 / 5 - meter.plate.constant
 }

@@ -24,6 +24,14 @@ pub fn measure(meter: Meter, window: Window) -> Reading {
   // A bad meter never passes, and a good one never fails.
   claim deserves(meter, result.verdict())
 
+  // The count takes up nearly all of the window, and the uncertainty isn't padded.
+  claim if meter.is_turning_by(window.after) {
+    (result.counts + 1) * energy_per_count
+      > window.until - window.after - 2 * meter.plate.longest_spacing()
+  }
+
+  claim result.is_tight()
+
   train = meter.flashes_in(window) else panic("a run is long enough for two flashes")
   reading = compare_with_reference(meter.plate, train)
 
@@ -44,6 +52,7 @@ fn compare_with_reference(plate: Nameplate, train: FlashTrain) -> Reading {
     <= train.intervals * counts_per_kwh * million
   claim result.highest_ratio() * plate.constant * (result.counts - 1)
     >= train.intervals * counts_per_kwh * million
+  claim result.is_tight()
 
   counts = Int(count_at(train.last) - count_at(train.first))
 
@@ -82,6 +91,11 @@ pub fn Reading.verdict(self) -> Verdict {
 
 spec fn Reading.lowest_ratio(self) -> Int { million + @error.units - @uncertainty.units }
 spec fn Reading.highest_ratio(self) -> Int { million + @error.units + @uncertainty.units }
+
+// The uncertainty is at most one count's share of the ratio, plus two in the last place.
+spec fn Reading.is_tight(self) -> Bool {
+  (@uncertainty.units - 2) * (@counts - 1) <= million + @error.units
+}
 
 spec fn Reading.covers_error_of(self, meter: Meter) -> Bool {
   meter.is_error_above(@error.units - @uncertainty.units)

@@ -1,0 +1,55 @@
+// Decides how long a load has to run. It goes only by the nameplates, as a real bench has to.
+import ./meter { error_is_bounded, Meter }
+import ./nameplate { Nameplate }
+import ./reading { measure }
+import ./reference { energy_per_count }
+import ./units { energy_of, Percent, Seconds, Thousandths, Watts, Window }
+
+// The uncertainty that a run has to reach. Errors have four places, and can't be surer than this.
+pub type Target = Percent where 0.0002 <= it <= 10
+
+// No reading's ratio of meter to reference reaches this many parts per million. That allows for a
+// meter that's fast by a quarter, and for one count in the shortest run.
+const ratio_bound = 1_400_000
+
+// Unless the caller asks for another, a meter's target is a tenth of its limit.
+pub fn target_for(plate: Nameplate, asked: Target?) -> Target {
+  claim result.units == if asked is some(target) { target.units } else { plate.limit.units / 10 }
+
+  asked else plate.limit.div(10, :down)
+}
+
+fn counts_needed(target: Target) -> Int { ratio_bound.ceil_div(target.units - 1) + 1 }
+
+// Up to a flash's energy goes by before the count starts, and as much again after it stops.
+pub fn energy_needed(plate: Nameplate, target: Target) -> Int {
+  counts_needed(target) * energy_per_count + 2 * plate.longest_spacing()
+}
+
+// Returns how long the source has to be steady for the neediest meter.
+pub fn duration(meters: [Meter], asked: Target?, power: Watts) -> Seconds {
+  require power > 0
+  claim every meter in meters {
+    energy_of(power, result) >= energy_needed(meter.plate, target_for(meter.plate, asked))
+  }
+
+  var most = 0
+  for meter in meters {
+    most = max(most, energy_needed(meter.plate, target_for(meter.plate, asked)))
+  }
+
+  Thousandths.units(most.ceil_div(power.units))
+}
+
+// The planned energy reaches the target, whatever the meter's hidden error is.
+pub proof fn energy_is_enough(meter: Meter, window: Window, target: Target) {
+  require meter.is_turning_by(window.after)
+  require window.until - window.after >= energy_needed(meter.plate, target)
+  claim if measure(meter, window) returns reading { reading.uncertainty <= target }
+
+  if measure(meter, window) returns reading {
+    prove reading.counts >= counts_needed(target)
+    prove (reading.counts - 1) * (target.units - 1) >= ratio_bound
+    error_is_bounded(meter, reading.error.units - reading.uncertainty.units)
+  }
+}
