@@ -1,8 +1,12 @@
 // The bench and its rules. A command that's refused changes nothing.
+import shared_state { Visitor }
+import ./history { History }
 import ./load { Load }
 import ./meter { Meter }
 import ./nameplate { Nameplate, Serial }
+import ./plan { Target }
 import ./refusal { Refusal }
+import ./run { Report, Run }
 import ./source { Source }
 import ./units { Seconds }
 
@@ -12,11 +16,15 @@ pub type Bench {
   seed: Int,
   pub readonly meters: List<Meter> = [],
   pub readonly source: Source = Source(),
+  run: Run? = none,
+  history: History = History(),
 }
   // The current is never above the rating of any meter that's connected.
   claim every meter in @meters { @source.load.current <= meter.plate.rating }
 
 pub fn Bench.new(seed: Int) -> Bench { Bench { seed } }
+
+pub fn Bench.visit_tables(edit self, edit visitor: Visitor) { @history.visit_tables(edit visitor) }
 
 // ## The row
 
@@ -37,16 +45,57 @@ pub fn Bench.disconnect(edit self, serial: Serial) {
 // ## The source
 
 pub fn Bench.set_load(edit self, load: Load) {
-  claim succeeds == (old @meters).all(meter => load.current <= meter.plate.rating)
+  claim succeeds
+    == (old @run is none and (old @meters).all(meter => load.current <= meter.plate.rating))
   claim if succeeds { @source.load == load } else { identical(self, old self) }
 
+  if @run is not none { fail Refusal.busy }
   if @meters.any(meter => load.current > meter.plate.rating) { fail Refusal.overcurrent }
   @source.set(load, @source.is_on)
   for edit meter in @meters { meter.change_load(load, @source.delivered) }
 }
 
-pub fn Bench.set_output(edit self, is_on: Bool) { @source.set(@source.load, is_on) }
+// Turning the output off is never refused, even in the middle of a run.
+pub fn Bench.set_output(edit self, is_on: Bool) {
+  if not is_on { @abort() }
+  @source.set(@source.load, is_on)
+}
 
-// ## Time
+// ## Runs
 
-pub fn Bench.advance(edit self, elapsed: Seconds) { @source.advance(elapsed) }
+pub data Progress { number: Int, time_left: Seconds }
+
+pub fn Bench.start_run(edit self, asked: Target?) {
+  if @run is not none { fail Refusal.busy }
+  if @meters.is_empty() { fail Refusal.row_empty }
+  if @source.steady_power() == 0 { fail Refusal.no_power }
+  @run = Run.start(@source, @meters, asked)
+}
+
+pub fn Bench.abort(edit self) {
+  if @run.take() is not none { @history.record(:aborted) }
+}
+
+pub fn Bench.advance(edit self, elapsed: Seconds) {
+  @source.advance(elapsed)
+  Run { report, time_left } = @run.take() else return
+  if elapsed < time_left {
+    @run = Run { report, time_left: time_left - elapsed }
+  } else {
+    @history.record(:finished(report))
+  }
+}
+
+// Returns none if no run is in progress.
+pub fn Bench.progress(self) -> Progress? {
+  @run.map(run => Progress { number: @history.next_number, time_left: run.time_left })
+}
+
+pub fn Bench.report(self, number: Int) -> Report {
+  if @progress()?.number == number { fail Refusal.running }
+  match @history.outcome(number) {
+    some(:finished(report)) => report
+    some(:aborted) => fail Refusal.aborted
+    none => fail Refusal.no_run
+  }
+}

@@ -3,6 +3,7 @@ import ./bench { Bench }
 import ./load { Load }
 import ./meter { Meter }
 import ./protocol { Command }
+import ./reading { Reading }
 import ./reference
 import ./units { Energy }
 
@@ -11,20 +12,32 @@ pub fn carry_out(edit bench: Bench, command: Command) -> Text {
   match command {
     :connect(plate) => bench.connect(plate)
     :disconnect(serial) => bench.disconnect(serial)
-    :meters => return listing(bench.meters.map(meter => meter_line(meter, bench.source.delivered)))
+    :meters => {
+      lines = bench.meters.map(meter => meter_line(meter, bench.source.delivered))
+      return "OK {listing(lines)}"
+    }
     :voltage(voltage) => bench.set_load(Load { ..bench.source.load, voltage })
     :current(current) => bench.set_load(Load { ..bench.source.load, current })
     :phase(phase) => bench.set_load(Load { ..bench.source.load, phase })
     :output(is_on) => bench.set_output(is_on)
     :status => return status(bench)
     :skip(time) => bench.advance(time)
+    :run(target) => {
+      bench.start_run(target)
+      return "OK {run_fields(bench)}"
+    }
+    :abort => bench.abort()
+    :result(number) => {
+      report = bench.report(number)
+      return "OK {load_fields(report.load)} {listing(report.readings.map(reading_line))}"
+    }
   }
 
   "OK"
 }
 
 fn listing(lines: [Text]) -> Text {
-  var reply = "OK lines={lines.size}"
+  var reply = "lines={lines.size}"
   for line in lines { reply.add("\n{line}") }
   reply
 }
@@ -46,9 +59,20 @@ fn status(bench: Bench) -> Text {
   }
 
   "OK output={output} {load_fields(source.load)} power={source.power()}"
-    + " reference={reference.count_at(source.delivered)}"
+    + " reference={reference.count_at(source.delivered)} {run_fields(bench)}"
 }
 
 fn load_fields(load: Load) -> Text {
   "voltage={load.voltage} current={load.current} phase={load.phase}"
+}
+
+fn run_fields(bench: Bench) -> Text {
+  progress = bench.progress() else return "run=none"
+  "run={progress.number} remaining={progress.time_left}"
+}
+
+fn reading_line(reading: Reading) -> Text {
+  "serial={reading.plate.serial} flashes={reading.train.intervals} counts={reading.counts}"
+    + " error={reading.error} uncertainty={reading.uncertainty} limit={reading.plate.limit}"
+    + " verdict={reading.verdict().name}"
 }

@@ -83,6 +83,7 @@ test "the reference counts at half speed while settling, and stops with the outp
   expect field(bench.send("SKIP 4\nSTATUS"), "reference") == "4000"
   expect bench.send("OUTPUT OFF\nSKIP 100\nSTATUS")
     == "OK output=off voltage=240.000 current=15.000 phase=0.000 power=0.000000 reference=4000"
+      + " run=none"
 }
 
 test "the weakest meter limits the current until it's disconnected" {
@@ -106,4 +107,66 @@ test "a meter flashes about as often as its constant says, even while the source
   expect bench.send("CONNECT A 100000 60 0.01\n{load_3600_watts}") == "OK"
   expect field(bench.send("SKIP 2\nMETERS"), "flashes") == "100"
   expect field(bench.send("SKIP 999\nMETERS"), "flashes").to_int() is some(99_980..=100_020)
+}
+
+// ## Runs
+
+// Its first run has 2 s of settling and 3.903 s of counting to go.
+fn running_bench() -> Bench {
+  var bench = Bench(seed)
+  _ = bench.send("CONNECT A 1000 60 1\n{load_3600_watts}\nRUN")
+  bench
+}
+
+test "a result is held back until the run's time is up" {
+  var bench = running_bench()
+  expect bench.send("SKIP 5.902\nSTATUS").ends_with(" run=1 remaining=0.001")
+  expect bench.send("RESULT 1") fails :running
+  expect bench.send("SKIP 0.001\nSTATUS").ends_with(" run=none")
+  expect bench.send("RESULT 1") == """
+    OK voltage=240.000 current=15.000 phase=0.000 lines=1
+    serial=A flashes=3 counts=2982 error=0.6036 uncertainty=0.0339 limit=1.0000 verdict=pass
+    """
+  expect bench.send(each("RESULT 0", "RESULT 2")) fails :no_run
+}
+
+test "a run that's asked for early gives the same result as one that waited for the source" {
+  setup = "CONNECT A 100000 60 1\nCONNECT B 3000 60 2\n{load_3600_watts}"
+  var early = Bench(seed), patient = Bench(seed)
+  expect early.send("{setup}\nSKIP {each("0", "1", "1.999")}\nRUN\nSKIP 60\nRESULT 1")
+    == patient.send("{setup}\nSKIP 2\nRUN\nSKIP 60\nRESULT 1")
+}
+
+test "a run needs a meter and some power" {
+  var bench = Bench(seed)
+  expect bench.send("{load_3600_watts}\nRUN") fails :row_empty
+  expect bench.send("OUTPUT OFF\nCONNECT A 1000 60 1\nRUN") fails :no_power
+  expect bench.send("OUTPUT ON\n{each("VOLTAGE 0", "CURRENT 0", "PHASE 90")}\nRUN") fails :no_power
+}
+
+test "the load is locked during a run" {
+  var bench = running_bench()
+  expect bench.send(each("VOLTAGE 230", "CURRENT 1", "PHASE 60", "RUN")) fails :busy
+  expect bench.send("SKIP 1\nOUTPUT ON\nSTATUS").ends_with(" run=1 remaining=4.903")
+}
+
+test "a run that's cut short has no result, and its number isn't used again" {
+  var bench = running_bench()
+  expect bench.send("SKIP 5.902\n{each("ABORT", "OUTPUT OFF")}") == "OK"
+  expect field(bench.send("OUTPUT ON\nRUN"), "run") == "2"
+  expect bench.send("SKIP 60\nRESULT 1") fails :aborted
+}
+
+test "a result outlasts its load and its meter" {
+  var bench = running_bench()
+  reply = bench.send("SKIP 6\nRESULT 1")
+  expect bench.send("ABORT\nCURRENT 1\nOUTPUT OFF\nDISCONNECT A\nRESULT 1") == reply
+}
+
+test "the last thousand runs are kept" {
+  var bench = running_bench()
+  for _ in 0..1000 { _ = bench.send("SKIP 6\nRUN") }
+  expect bench.send("RESULT 1").starts_with("OK ")
+  expect bench.send("SKIP 6\nRESULT 1") fails :no_run
+  expect bench.send("RESULT 2").starts_with("OK ")
 }

@@ -1,5 +1,6 @@
 // Parses a line into a command. Each number's range is checked here, where it comes in.
 import ./nameplate { Limit, MeterConstant, Nameplate, Rating, Serial }
+import ./plan { Target }
 import ./refusal { Refusal }
 import ./units { Amps, Degrees, Percent, Seconds, Thousandths, Volts }
 
@@ -16,8 +17,23 @@ pub type Command =
   | output(is_on: Bool)
   | status
   | skip(Skip)
+  | run(Target?)
+  | abort
+  | result(number: Int)
 
-type Verb = connect | disconnect | meters | voltage | current | phase | output | status | skip
+type Verb =
+  | connect
+  | disconnect
+  | meters
+  | voltage
+  | current
+  | phase
+  | output
+  | status
+  | skip
+  | run
+  | abort
+  | result
 
 pub fn parse(line: Str) -> Command fails Refusal {
   words = line.words().list()
@@ -38,6 +54,10 @@ pub fn parse(line: Str) -> Command fails Refusal {
     (:output, [position]) => :output(parse_switch(position))
     (:status, []) => :status
     (:skip, [seconds]) => :skip(Skip.of(parse_thousandths(seconds)) else fail Refusal.value)
+    (:run, []) => :run(none)
+    (:run, [target]) => :run(Target.of(parse_percent(target)) else fail Refusal.value)
+    (:abort, []) => :abort
+    (:result, [number]) => :result(parse_whole(number))
     else => fail Refusal.arguments
   }
 }

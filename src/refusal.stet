@@ -9,6 +9,12 @@ pub table Refusal | explanation: Str {
   no_meter        | "that meter isn't connected"
   live            | "turn the output off before changing the row"
   overcurrent     | "the current would be above a meter's rating"
+  busy            | "a run is in progress"
+  row_empty       | "no meter is connected"
+  no_power        | "the output is off, or the load has no active power"
+  no_run          | "there is no such run, or it's too old"
+  running         | "that run hasn't finished"
+  aborted         | "that run was aborted"
 }
 
 pub fn Refusal.reply(self) -> Text { "ERR {@name} {@explanation}" }

@@ -1,6 +1,6 @@
 // The source, which drives the same energy through every meter and the reference.
 import ./load { Load }
-import ./units { energy_of, Energy, Millionths, Seconds, Watts }
+import ./units { energy_of, Energy, Millionths, Seconds, Watts, Window }
 
 const settling_time: Seconds = 2
 
@@ -30,6 +30,20 @@ pub fn Source.power(self) -> Watts {
   if @is_settling() { @settling_power() } else { @steady_power() }
 }
 
+// What `delivered` will be after this much more time, if nothing changes.
+pub fn Source.delivered_after(self, time: Seconds) -> Energy {
+  settling: Seconds = min(time, @settling_left)
+  @delivered + energy_of(@settling_power(), settling) + energy_of(@steady_power(), time - settling)
+}
+
+// The energy that it will give in this much time, from as soon as it's steady.
+pub fn Source.steady_window(self, duration: Seconds) -> Window {
+  Window {
+    after: @delivered_after(@settling_left),
+    until: @delivered_after(@settling_left + duration),
+  }
+}
+
 pub fn Source.set(edit self, load: Load, is_on: Bool) {
   claim @load == load and @is_on == is_on and @delivered == old @delivered
   claim if is_on and (load != old @load or not old @is_on) { @settling_left == 2 }
@@ -41,8 +55,6 @@ pub fn Source.set(edit self, load: Load, is_on: Bool) {
 }
 
 pub fn Source.advance(edit self, elapsed: Seconds) {
-  settling: Seconds = min(elapsed, @settling_left)
-  @delivered += energy_of(@settling_power(), settling)
-    + energy_of(@steady_power(), elapsed - settling)
-  @settling_left -= settling
+  @delivered = @delivered_after(elapsed)
+  @settling_left -= min(elapsed, @settling_left)
 }

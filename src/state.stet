@@ -1,6 +1,6 @@
 // The one bench that all connections share. A command runs on a draft, so if it fails or panics,
 // the bench stays as it was and the other connections carry on.
-import shared_state { SharedState }
+import shared_state { SharedState, Visitor }
 import ./bench { Bench }
 import ./clock { BenchClock, Speed }
 import ./commands
@@ -10,8 +10,11 @@ pub shared port Shared = SharedState<State>
 
 pub type State { bench: Bench, clock: BenchClock }
 
+fn State.visit_tables(edit self, edit visitor: Visitor) { @bench.visit_tables(edit visitor) }
+
 pub fn new(seed: Int, speed: Speed) -> SharedState<State> {
-  shared_state.new(State { bench: Bench(seed), clock: BenchClock(Clock.monotonic(), speed) })
+  state = State { bench: Bench(seed), clock: BenchClock(Clock.monotonic(), speed) }
+  shared_state.new(state, State.visit_tables)
 }
 
 // Returns the reply. No other command runs in the meantime. Nothing runs between commands either,
