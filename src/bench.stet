@@ -6,7 +6,7 @@ import ./meter { Meter }
 import ./nameplate { Nameplate, Serial }
 import ./plan { Target }
 import ./refusal { Refusal }
-import ./run { Report, Run }
+import ./run { is_sound, Report, Run }
 import ./source { Source }
 import ./units { Seconds }
 
@@ -21,6 +21,16 @@ pub type Bench {
 }
   // The current is never above the rating of any meter that's connected.
   claim every meter in @meters { @source.load.current <= meter.plate.rating }
+
+  // While the source is settling, none of the flashes that count has come yet.
+  claim if @run is some(run) and @source.is_settling() {
+    every reading in run.report.readings { reading.train.first > @source.delivered }
+  }
+
+  // For as long as a run lasts, the source gives the load that its report names.
+  claim if @run is some(run) { run.keeps_step_with(@source) }
+
+  claim every meter in @meters { meter.is_turning_by(@source.delivered) }
 
 pub fn Bench.new(seed: Int) -> Bench { Bench { seed } }
 
@@ -66,9 +76,19 @@ pub fn Bench.set_output(edit self, is_on: Bool) {
 pub data Progress { number: Int, time_left: Seconds }
 
 pub fn Bench.start_run(edit self, asked: Target?) {
+  claim succeeds == (old @run is none and not @meters.is_empty() and @source.steady_power > 0)
+  claim if succeeds {
+    @run is some(run) and is_sound(run.report.readings, @meters, asked)
+  }
+
+  // No flash from before the run counts.
+  claim if succeeds and @run is some(run) {
+    every reading in run.report.readings { reading.train.first > @source.delivered }
+  }
+
   if @run is not none { fail Refusal.busy }
   if @meters.is_empty() { fail Refusal.row_empty }
-  if @source.steady_power() == 0 { fail Refusal.no_power }
+  if @source.steady_power == 0 { fail Refusal.no_power }
   @run = Run.start(@source, @meters, asked)
 }
 
@@ -77,6 +97,12 @@ pub fn Bench.abort(edit self) {
 }
 
 pub fn Bench.advance(edit self, elapsed: Seconds) {
+  // A run ends exactly when its time is up, and by then each flash that it counts has come.
+  claim if old @run is some(run) { (@run is none) == (elapsed >= run.time_left) }
+  claim if old @run is some(run) and @run is none {
+    every reading in run.report.readings { reading.train.last <= @source.delivered }
+  }
+
   @source.advance(elapsed)
   Run { report, time_left } = @run.take() else return
   if elapsed < time_left {

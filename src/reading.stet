@@ -97,7 +97,7 @@ spec fn Reading.is_tight(self) -> Bool {
   (@uncertainty.units - 2) * (@counts - 1) <= million + @error.units
 }
 
-spec fn Reading.covers_error_of(self, meter: Meter) -> Bool {
+pub spec fn Reading.covers_error_of(self, meter: Meter) -> Bool {
   meter.is_error_above(@error.units - @uncertainty.units)
     and meter.is_error_below(@error.units + @uncertainty.units)
 }

@@ -4,7 +4,7 @@ import ./meter { Meter }
 import ./plan { Target }
 import ./reading { measure, Reading }
 import ./source { Source }
-import ./units { Seconds }
+import ./units { Seconds, Window }
 
 pub data Report { load: Load, readings: List<Reading> }
 
@@ -13,10 +13,50 @@ pub data Report { load: Load, readings: List<Reading> }
 pub data Run { report: Report, time_left: Seconds }
 
 pub fn Run.start(source: Source, meters: [Meter], asked: Target?) -> Run {
-  require source.steady_power() > 0
+  require source.steady_power > 0
+  proved require every meter in meters { meter.is_turning_by(source.delivered) }
+  claim result.keeps_step_with(source)
+  claim is_sound(result.report.readings, meters, asked)
+  claim every reading in result.report.readings { reading.train.first > source.delivered }
 
-  duration = plan.duration(meters, asked, source.steady_power())
-  window = source.steady_window(duration)
-  readings = meters.map(meter => measure(meter, window))
+  duration = plan.duration(meters, asked, source.steady_power)
+  readings = measure_row(meters, source.steady_window(duration), proof_only(asked))
   Run { report: Report { load: source.load, readings }, time_left: source.settling_left + duration }
+}
+
+fn measure_row(meters: [Meter], window: Window, asked: ProofOnly<Target?>) -> List<Reading> {
+  proved require every meter in meters {
+    meter.is_turning_by(window.after)
+      and window.until - window.after
+        >= plan.energy_needed(meter.plate, plan.target_for(meter.plate, asked))
+  }
+
+  claim is_sound(result, meters, asked)
+  claim every reading in result {
+    window.after < reading.train.first and reading.train.last <= window.until
+  }
+
+  meters.map(meter => {
+    proof plan.energy_is_enough(meter, window, plan.target_for(meter.plate, asked))
+    measure(meter, window)
+  })
+}
+
+// The source is giving the run's load, and the flashes that count all come after it has settled and
+// by the time that the run ends.
+pub spec fn Run.keeps_step_with(self, source: Source) -> Bool {
+  settled = source.exact_delivered_after(source.settling_left.units)
+  end = source.exact_delivered_after(@time_left.units)
+  source.is_on and source.load == @report.load and every reading in @report.readings {
+    (not source.is_settling() or settled < reading.train.first) and reading.train.last <= end
+  }
+}
+
+// Each meter has a reading, which is true to it and as sure as was asked.
+pub spec fn is_sound(readings: [Reading], meters: [Meter], asked: Target?) -> Bool {
+  readings.size == meters.size and every i, meter in meters {
+    readings[i].plate == meter.plate
+      and readings[i].covers_error_of(meter)
+      and readings[i].uncertainty <= plan.target_for(meter.plate, asked)
+  }
 }

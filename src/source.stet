@@ -7,33 +7,32 @@ const settling_time: Seconds = 2
 pub type Source {
   pub readonly load: Load = Load {},
   pub readonly is_on: Bool = false,
+  pub readonly steady_power: Watts = 0,  // It gives this once it has settled.
   pub readonly settling_left: Seconds = 0,
 
   // All the energy that it has given. A flash is placed by what this reads when it comes, which is
   // exact however coarse the clock is.
   pub readonly delivered: Energy = 0,
 }
+  claim @is_on or @steady_power == 0
 
 pub fn Source.new() -> Source { Source {} }
 
 pub fn Source.is_settling(self) -> Bool { @settling_left > 0 }
 
-// The power that it gives once it has settled.
-pub fn Source.steady_power(self) -> Watts {
-  if @is_on { @load.power() } else { 0 }
-}
-
 // It comes up from nothing after each change, so it averages half of its power on the way.
-fn Source.settling_power(self) -> Watts { Millionths.units(@steady_power().units / 2) }
+fn Source.settling_power(self) -> Watts { Millionths.units(@steady_power.units / 2) }
 
 pub fn Source.power(self) -> Watts {
-  if @is_settling() { @settling_power() } else { @steady_power() }
+  if @is_settling() { @settling_power() } else { @steady_power }
 }
 
 // What `delivered` will be after this much more time, if nothing changes.
 pub fn Source.delivered_after(self, time: Seconds) -> Energy {
+  claim result == @exact_delivered_after(time.units)
+
   settling: Seconds = min(time, @settling_left)
-  @delivered + energy_of(@settling_power(), settling) + energy_of(@steady_power(), time - settling)
+  @delivered + energy_of(@settling_power(), settling) + energy_of(@steady_power, time - settling)
 }
 
 // The energy that it will give in this much time, from as soon as it's steady.
@@ -51,10 +50,19 @@ pub fn Source.set(edit self, load: Load, is_on: Bool) {
   if load == @load and is_on == @is_on { return }
   @load = load
   @is_on = is_on
+  @steady_power = if is_on { load.power() } else { 0 }
   @settling_left = if is_on { settling_time } else { 0 }
 }
 
 pub fn Source.advance(edit self, elapsed: Seconds) {
+  claim @delivered == (old self).exact_delivered_after(elapsed.units)
+
   @delivered = @delivered_after(elapsed)
   @settling_left -= min(elapsed, @settling_left)
+}
+
+// This is `delivered_after` for claims, where nothing can overflow.
+pub spec fn Source.exact_delivered_after(self, ms: Int) -> Int {
+  settling_ms = min(ms, @settling_left.units)
+  @delivered + @steady_power.units / 2 * settling_ms + @steady_power.units * (ms - settling_ms)
 }
