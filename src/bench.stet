@@ -36,6 +36,13 @@ pub fn Bench.new(seed: Int) -> Bench { Bench { seed } }
 
 pub fn Bench.visit_tables(edit self, edit visitor: Visitor) { @history.visit_tables(edit visitor) }
 
+// Clears the bench for the next test. Results are kept, since their callers may still want them.
+pub fn Bench.reset(edit self) {
+  @abort()
+  @source.set(Load {}, false)
+  @meters.clear()
+}
+
 // ## The row
 
 pub fn Bench.connect(edit self, plate: Nameplate) {

@@ -27,6 +27,7 @@ pub fn carry_out(edit bench: Bench, command: Command) -> Text {
       return "OK {run_fields(bench)}"
     }
     :abort => bench.abort()
+    :reset => bench.reset()
     :result(number) => {
       report = bench.report(number)
       return "OK {load_fields(report.load)} {listing(report.readings.map(reading_line))}"

@@ -163,6 +163,15 @@ test "a result outlasts its load and its meter" {
   expect bench.send("ABORT\nCURRENT 1\nOUTPUT OFF\nDISCONNECT A\nRESULT 1") == reply
 }
 
+test "a reset clears the bench in the middle of a run, and keeps earlier results" {
+  var bench = running_bench()
+  reply = bench.send("SKIP 6\nRESULT 1")
+  expect bench.send("RUN\nRESET\nSTATUS").starts_with("OK output=off voltage=0.000 current=0.000 ")
+  expect bench.send("METERS") == "OK lines=0"
+  expect bench.send("RESULT 1") == reply
+  expect bench.send("RESULT 2") fails :aborted
+}
+
 test "the last thousand runs are kept" {
   var bench = running_bench()
   for _ in 0..1000 { _ = bench.send("SKIP 6\nRUN") }

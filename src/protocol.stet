@@ -20,6 +20,7 @@ pub type Command =
   | run(Target?)
   | abort
   | result(number: Int)
+  | reset
 
 type Verb =
   | connect
@@ -34,6 +35,7 @@ type Verb =
   | run
   | abort
   | result
+  | reset
 
 pub fn parse(line: Str) -> Command fails Refusal {
   words = line.words().list()
@@ -58,6 +60,7 @@ pub fn parse(line: Str) -> Command fails Refusal {
     (:run, [target]) => :run(Target.of(parse_percent(target)) else fail Refusal.value)
     (:abort, []) => :abort
     (:result, [number]) => :result(parse_whole(number))
+    (:reset, []) => :reset
     else => fail Refusal.arguments
   }
 }
