@@ -1,3 +1,5 @@
+import ./nameplate { Nameplate }
+import ./plan { Target }
 import ./protocol
 
 const seed = 1
@@ -178,4 +180,103 @@ test "the last thousand runs are kept" {
   expect bench.send("RESULT 1").starts_with("OK ")
   expect bench.send("SKIP 6\nRESULT 1") fails :no_run
   expect bench.send("RESULT 2").starts_with("OK ")
+}
+
+test "a meter's error follows the load, and is the same when that load comes back" {
+  var bench = Bench(seed)
+  _ = bench.send("CONNECT A 1000 60 1\n{load_3600_watts}")
+  var errors = List<F64>()
+  for i, phase in [60, -60, 60] {
+    reply = bench.send("PHASE {phase}\nRUN 0.001\nSKIP 3600\nRESULT {i + 1}")
+    errors.push(field(reply, "error").to_float() else panic("not a number"))
+  }
+
+  expect (errors[0] - errors[1]).abs() > 0.002
+  expect (errors[0] - errors[2]).abs() < 0.002
+}
+
+test "a finer run settles a verdict that was unsure" {
+  var bench = Bench(seed)
+  for i in 0..100 { _ = bench.send("CONNECT M{i} 10000 60 1") }
+  usual = bench.send("{load_3600_watts}\nRUN\nSKIP 60\nRESULT 1")
+  fine = bench.send("RUN 0.0002\nSKIP 3600\nRESULT 2")
+  expect ["pass", "fail", "unsure"].all(verdict => usual.contains("verdict={verdict}"))
+  expect not fine.contains("verdict=unsure")
+  for i in 1..=100 {
+    verdict = field(usual.lines()[i], "verdict")
+    expect verdict == "unsure" or verdict == field(fine.lines()[i], "verdict")
+  }
+}
+
+test "a run reaches its target after any commands" (
+  plate: Nameplate,
+  commands: List<Command>,
+  target: Target,
+) {
+  var bench = Bench(seed)
+  bench.connect(plate)
+  _ = bench.send("VOLTAGE 230\nCURRENT {plate.rating}\nOUTPUT ON")
+  for command in commands {
+    before = bench.send("STATUS") + bench.send("METERS")
+    _ = carry_out(edit bench, command) catch _ {
+      expect bench.send("STATUS") + bench.send("METERS") == before
+    }
+  }
+
+  bench.abort()
+  if bench.meters.is_empty() or bench.source.steady_power == 0 { return }
+  bench.start_run(target)
+  progress = bench.progress() else panic("a run has just started")
+  bench.advance(progress.time_left)
+  for reading in bench.report(progress.number).readings {
+    expect reading.uncertainty <= target
+    expect reading.error.abs() <= reading.plate.limit * 2 + reading.uncertainty
+  }
+}
+
+// ## A technician who counts by eye
+
+data Glance { flashes: Int, reference: Int, is_settling: Bool, is_running: Bool }
+
+fn number(reply: Str, name: Str) -> Int { field(reply, name).to_int() else panic("not a number") }
+
+fn Bench.glance(edit self) -> Glance {
+  reply = @send("STATUS")
+  Glance {
+    flashes: number(@send("METERS"), "flashes"),
+    reference: number(reply, "reference"),
+    is_settling: field(reply, "output") == "settling",
+    is_running: field(reply, "run") != "none",
+  }
+}
+
+// At 3,600 W these flash every 10 to 100 ms, so a glance in each millisecond sees every flash.
+type WatchableConstant = Int where 10_000 <= it <= 100_000
+
+test "a result matches the flashes that are seen once the source is steady" (
+  bench_seed: Int,
+  constant: WatchableConstant,
+  delay_ms: u8,
+) {
+  var bench = Bench(bench_seed)
+  _ = bench.send("CONNECT A {constant} 60 10\n{load_3600_watts}\nSKIP 1.8")
+  _ = bench.send("SKIP 0.{Int(delay_ms).zero_pad(3)}\nRUN")
+
+  // Each flash that counts has what the reference read just before it and just after it.
+  var seen = List<(Int, Int)>()
+  var before = bench.glance()
+  while before.is_running {
+    _ = bench.send("SKIP 0.001")
+    after = bench.glance()
+    if after.flashes > before.flashes and not before.is_settling {
+      seen.push((before.reference, after.reference))
+    }
+
+    before = after
+  }
+
+  reply = bench.send("RESULT 1")
+  (first, last) = (seen[0], seen[seen.size - 1])
+  expect number(reply, "flashes") == seen.size - 1
+  expect last.0 - first.1 <= number(reply, "counts") <= last.1 - first.0
 }

@@ -1,7 +1,7 @@
 // These tests run the real main on a simulated network and clock, so a wait takes no time and a
 // race can be repeated.
 import tasks
-import server/scenarios { checkpoint, send_sigterm, wait, write_bytes }
+import server/scenarios { checkpoint, close, send_sigterm, wait, write_bytes }
 
 fn with_server(speed: Speed = 0, scenario: fn()) {
   scenarios.run(
@@ -44,6 +44,38 @@ test "only one of the callers who connect a meter at once succeeds" with scenari
       simulate(only: [], () => tasks.map_index(3, i => send("caller-{i}", "CONNECT A 1000 60 1\n")))
     expect replies.count(reply => reply == "OK\n") == 1
     expect replies.count(reply => reply.starts_with("ERR duplicate")) == 2
+  })
+}
+
+test "a weak meter and a large current that race each other don't both get through" with scenarios {
+  with_server(() => {
+    lines = ["CONNECT weak 1000 5 1\n", "CURRENT 60\n"]
+    replies = simulate(only: [], () => tasks.map_index(2, i => send("caller-{i}", lines[i])))
+    expect replies.count(reply => reply == "OK\n") == 1
+    expect replies.count(reply => reply.starts_with("ERR overcurrent")) == 1
+  })
+}
+
+const light_load = "CONNECT A 1000 60 1\nVOLTAGE 240\nCURRENT 0.015\nOUTPUT ON\n"
+
+test "only one of the callers who start a run at once gets it" with scenarios {
+  with_server(() => {
+    _ = send("a", light_load)
+    replies = simulate(only: [], () => tasks.map_index(3, i => send("caller-{i}", "RUN\n")))
+    expect replies.count(reply => reply == "OK run=1 remaining=3905.000\n") == 1
+    expect replies.count(reply => reply.starts_with("ERR busy")) == 2
+  })
+}
+
+test "a run carries on by the clock while its caller sleeps or is away" with scenarios {
+  is_away = each(false, true)
+  with_server(10, () => {
+    _ = send("a", "{light_load}RUN\n")
+    if is_away { close("a") }
+    wait(385s)
+    expect send("a", "RESULT 1\n").starts_with("ERR running")
+    wait(6s)
+    expect send("a", "RESULT 1\n").contains("\nserial=A ")
   })
 }
 

@@ -1,3 +1,5 @@
+import ./reading { measure }
+
 const plate = Nameplate { serial: "A", constant: 1000, rating: 60, limit: 1 }
 
 test "a meter that reads 20% high flashes 1,200 times in a kWh" {
@@ -32,4 +34,11 @@ test "a window takes a flash at its end, but not one at its start" {
   expect meter.flashes_in(Window { after: flashes[0] - 1, until: flashes[2] - 1 })
     == FlashTrain { first: flashes[0], last: flashes[1], intervals: 1 }
   expect meter.flashes_in(Window { after: flashes[0], until: flashes[2] - 1 }) is none
+}
+
+test "a reading finds the error that the flaws give at the latest load" (seed: Int, load: Load) {
+  var meter = Meter(plate, seed, Load {}, 0)
+  meter.change_load(load, kilowatt_hour)
+  reading = measure(meter, Window { after: kilowatt_hour, until: 2 * kilowatt_hour })
+  expect (reading.error - meter.flaws.error_at(plate, load)).abs() <= 0.0001
 }

@@ -35,6 +35,10 @@ test "time can't be skipped backward, or without bound" {
   expect parse(each("SKIP -0.001", "SKIP 1000000000.001")) fails :value
 }
 
+test "a run's target is refused beyond its range" {
+  expect parse("RUN {each("0", "0.0001", "-1", "10.0001")}") fails :value
+}
+
 test "no arguments make the parser panic" (verb: Verb, arguments: List<Text>) {
   _ = parse("{verb.name} {arguments.join(" ")}") catch refusal {
     expect refusal is :arguments | :value
