@@ -103,6 +103,4 @@ pub spec fn Meter.is_error_below(self, error: Int) -> Bool {
 pub proof fn error_is_bounded(meter: Meter, error: Int) {
   require meter.is_error_above(error)
   claim error <= million / 4
-
-  prove meter.plate.constant * meter.spacing > kilowatt_hour * 4 / 5 - meter.plate.constant
 }

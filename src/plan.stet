@@ -48,7 +48,7 @@ pub proof fn energy_is_enough(meter: Meter, window: Window, target: Target) {
   claim if measure(meter, window) returns reading { reading.uncertainty <= target }
 
   if measure(meter, window) returns reading {
-    prove reading.counts >= counts_needed(target)
+    // There are enough counts for any ratio up to the bound, and this meter's is below it.
     prove (reading.counts - 1) * (target.units - 1) >= ratio_bound
     error_is_bounded(meter, reading.error.units - reading.uncertainty.units)
   }

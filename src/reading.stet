@@ -64,10 +64,7 @@ fn compare_with_reference(plate: Nameplate, train: FlashTrain) -> Reading {
   // The most that one count could move the ratio. Each `+ 1` allows for the ratio's rounding.
   uncertainty = (ratio + 1).ceil_div(counts - 1) + 1
 
-  prove ratio >= 0 and (ratio - 1) * actual <= metered <= (ratio + 1) * actual
   prove (uncertainty - 1) * (counts - 1) >= ratio + 1
-  proof mul_monotonic((ratio - uncertainty) * (counts + 1), (ratio - 1) * counts, plate.constant)
-  proof mul_monotonic((ratio + 1) * counts, (ratio + uncertainty) * (counts - 1), plate.constant)
   Reading {
     plate,
     train,
@@ -123,7 +120,6 @@ proof fn one_count_is_enough(flashes: Int, spacing: Int, counts: Int, low: Int, 
   require low * (counts + 1) <= flashes * counts_per_kwh * million <= high * (counts - 1)
   claim low * spacing < kilowatt_hour * million < high * spacing
 
-  prove spacing > 0 and high > 0
   prove high * (counts - 1) * energy_per_count < high * flashes * spacing
   prove if low > 0 {
     low * flashes * spacing < low * (counts + 1) * energy_per_count
