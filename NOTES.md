@@ -12,3 +12,14 @@
 4. My meter's true error is within the reported uncertainty of the reported error, so a bad meter never passes and a good one never fails.
 5. A run is long enough to give every meter the uncertainty that I asked for.
 6. A result comes from one steady load that ran for its whole time.
+
+## Other rules
+- A meter whose rating is below the set current can't be connected, even with the output off.
+- Meters and the reference count energy in either direction, so any phase can be tested but a right angle, which has no active power.
+- While it settles, the source gives half its power. `METERS` and `STATUS` show those flashes and counts.
+- Repeating a setting doesn't make the source settle again.
+- A run is never refused for its length, though one at a tiny load can take years of bench time.
+- Commands, `ON` and `OFF` may be in any case. A serial is 1 to 64 ASCII letters, digits, `-` and `_`, and its case matters.
+- Percentages have up to four decimal places, and volts, amps, degrees and seconds up to three. A finer number is refused, and not rounded.
+- The row holds 256 meters, and the last 1,000 runs are kept, counting aborted ones.
+- A blank line gets no reply. A line of over 1,024 bytes gets `ERR too_long`, a caller that there's no room for gets `ERR crowded`, and both are disconnected. So is a caller that's silent for a day, or for a minute partway through a line.
