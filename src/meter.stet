@@ -20,13 +20,17 @@ pub type Meter {
 
 // A seed and a serial always give the same flaws. The meter starts partway to its first flash.
 pub fn Meter.new(plate: Nameplate, seed: Int, load: Load, delivered: Energy) -> Meter {
-  claim result.plate == plate and result.is_turning_by(delivered)
+  claim result.plate == plate and result.is_driven_at(load) and result.is_turning_by(delivered)
 
   digest = sha256.sha256("{seed} {plate.serial}")
   var rng = random.new(digest.be64(0) else panic("a digest has 32 bytes"))
   flaws = Flaws.draw(edit rng)
-  spacing = spacing_with(plate, flaws.error_at(plate, load))
+  spacing = spacing_at(plate, flaws, load)
   Meter { plate, flaws, first_flash: delivered + 1 + rng.below(spacing), spacing }
+}
+
+fn spacing_at(plate: Nameplate, flaws: Flaws, load: Load) -> Int {
+  spacing_with(plate, flaws.error_at(plate, load))
 }
 
 // A meter that reads high flashes too often.
@@ -38,13 +42,13 @@ fn spacing_with(plate: Nameplate, error: HiddenError) -> Int {
 
 // The flash that's already on its way stays where it is, and the new load spaces the later ones.
 pub fn Meter.change_load(edit self, load: Load, delivered: Energy) {
-  claim @plate == old @plate
+  claim @plate == old @plate and @flaws == old @flaws and @is_driven_at(load)
   claim if (old self).is_turning_by(delivered) { @is_turning_by(delivered) }
 
   flashes = @flashes_at_this_load(delivered)
   @flashes_at_earlier_loads += flashes
   @first_flash += flashes * @spacing
-  @spacing = spacing_with(@plate, @flaws.error_at(@plate, load))
+  @spacing = spacing_at(@plate, @flaws, load)
 }
 
 // ## What the bench can see
@@ -86,6 +90,11 @@ pub fn Meter.flashes_in(self, window: Window) -> FlashTrain? {
 // Whether its next flash is no further off than any two of its flashes could be.
 pub spec fn Meter.is_turning_by(self, delivered: Int) -> Bool {
   @first_flash <= delivered + @plate.longest_spacing()
+}
+
+// Whether it's flashing with the error that its flaws give it at this load.
+pub spec fn Meter.is_driven_at(self, load: Load) -> Bool {
+  @spacing == spacing_at(@plate, @flaws, load)
 }
 
 pub spec fn Meter.true_spacing(self) -> Int { @spacing }

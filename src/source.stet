@@ -14,7 +14,7 @@ pub type Source {
   // exact however coarse the clock is.
   pub readonly delivered: Energy = 0,
 }
-  claim @is_on or @steady_power == 0
+  claim @steady_power == if @is_on { @load.power() } else { 0 }
 
 pub fn Source.new() -> Source { Source {} }
 
