@@ -30,6 +30,9 @@ pub type Bench {
   // For as long as a run lasts, the source gives the load that its report names.
   claim if @run is some(run) { run.keeps_step_with(@source) }
 
+  // A run's report is true of the row, at the load that it names.
+  claim if @run is some(run) { run.report.is_true_of(@meters) }
+
   // Every meter has the error that belongs to the load that's set.
   claim every meter in @meters { meter.is_driven_at(@source.load) }
 

@@ -25,17 +25,14 @@ pub fn Meter.new(plate: Nameplate, seed: Int, load: Load, delivered: Energy) -> 
   digest = sha256.sha256("{seed} {plate.serial}")
   var rng = random.new(digest.be64(0) else panic("a digest has 32 bytes"))
   flaws = Flaws.draw(edit rng)
-  spacing = spacing_at(plate, flaws, load)
+  spacing = spacing_with(plate, flaws.error_at(plate, load))
   Meter { plate, flaws, first_flash: delivered + 1 + rng.below(spacing), spacing }
-}
-
-fn spacing_at(plate: Nameplate, flaws: Flaws, load: Load) -> Int {
-  spacing_with(plate, flaws.error_at(plate, load))
 }
 
 // A meter that reads high flashes too often.
 fn spacing_with(plate: Nameplate, error: HiddenError) -> Int {
   claim plate.shortest_spacing() <= result <= plate.longest_spacing()
+  claim gives_error(plate, result, error.units)
 
   Int(i128(kilowatt_hour) * million / (million + error.units)) / plate.constant
 }
@@ -48,7 +45,7 @@ pub fn Meter.change_load(edit self, load: Load, delivered: Energy) {
   flashes = @flashes_at_this_load(delivered)
   @flashes_at_earlier_loads += flashes
   @first_flash += flashes * @spacing
-  @spacing = spacing_at(@plate, @flaws, load)
+  @spacing = spacing_with(@plate, @flaws.error_at(@plate, load))
 }
 
 // ## What the bench can see
@@ -94,7 +91,17 @@ pub spec fn Meter.is_turning_by(self, delivered: Int) -> Bool {
 
 // Whether it's flashing with the error that its flaws give it at this load.
 pub spec fn Meter.is_driven_at(self, load: Load) -> Bool {
-  @spacing == spacing_at(@plate, @flaws, load)
+  gives_error(@plate, @spacing, @hidden_error(load))
+}
+
+// The error that its flaws give it at this load, in parts per million.
+pub spec fn Meter.hidden_error(self, load: Load) -> Int { @flaws.error_at(@plate, load).units }
+
+// Flashes that are this far apart are off by this error, and by less than one part more.
+spec fn gives_error(plate: Nameplate, spacing: Int, error: Int) -> Bool {
+  (million + error) * plate.constant * spacing
+    <= kilowatt_hour * million
+    < (million + error + 1) * plate.constant * spacing
 }
 
 pub spec fn Meter.true_spacing(self) -> Int { @spacing }

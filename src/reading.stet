@@ -1,15 +1,18 @@
 // Works out a meter's error from its flashes and the reference's counts, and judges it.
+import ./load { Load }
 import ./meter { FlashTrain, Meter }
 import ./nameplate { Nameplate }
 import ./reference { count_at, counts_per_kwh, energy_per_count }
 import ./units { kilowatt_hour, million, Percent, Window }
+
+pub type Uncertainty = Percent where it > 0
 
 pub data Reading {
   plate: Nameplate,
   train: FlashTrain,  // The rest is worked out from these flashes alone.
   counts: Int,        // The reference counted these between the first flash and the last.
   error: Percent,
-  uncertainty: Percent,
+  uncertainty: Uncertainty,
 }
 
 // The count starts and stops on a flash, so the meter's side is exact, and the reference's is off
@@ -79,6 +82,8 @@ pub type Verdict = pass | fail | unsure
 pub fn Reading.verdict(self) -> Verdict {
   claim (result is :pass)
     == (-@plate.limit < @error - @uncertainty and @error + @uncertainty < @plate.limit)
+  claim (result is :fail)
+    == (@error + @uncertainty <= -@plate.limit or @plate.limit <= @error - @uncertainty)
 
   if @error.abs() + @uncertainty < @plate.limit { return :pass }
   if @error.abs() - @uncertainty >= @plate.limit { :fail } else { :unsure }
@@ -97,6 +102,16 @@ spec fn Reading.is_tight(self) -> Bool {
 pub spec fn Reading.covers_error_of(self, meter: Meter) -> Bool {
   meter.is_error_above(@error.units - @uncertainty.units)
     and meter.is_error_below(@error.units + @uncertainty.units)
+}
+
+// It's this meter's reading, and covers the error that the meter's flaws give it at this load.
+pub spec fn Reading.is_true_of(self, meter: Meter, load: Load) -> Bool {
+  @plate == meter.plate and (@error.units - meter.hidden_error(load)).abs() <= @uncertainty.units
+}
+
+pub proof fn reading_is_true(reading: Reading, meter: Meter, load: Load) {
+  require reading.plate == meter.plate, reading.covers_error_of(meter), meter.is_driven_at(load)
+  claim reading.is_true_of(meter, load)
 }
 
 spec fn deserves(meter: Meter, verdict: Verdict) -> Bool {

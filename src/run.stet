@@ -2,7 +2,7 @@
 import ./load { Load }
 import ./meter { Meter }
 import ./plan { Target }
-import ./reading { measure, Reading }
+import ./reading { measure, Reading, reading_is_true }
 import ./source { Source }
 import ./units { Seconds, Window }
 
@@ -15,12 +15,18 @@ pub data Run { report: Report, time_left: Seconds }
 pub fn Run.start(source: Source, meters: [Meter], asked: Target?) -> Run {
   require source.steady_power > 0
   proved require every meter in meters { meter.is_turning_by(source.delivered) }
+  proved require every meter in meters { meter.is_driven_at(source.load) }
   claim result.keeps_step_with(source)
+  claim result.report.is_true_of(meters)
   claim is_sound(result.report.readings, meters, asked)
   claim every reading in result.report.readings { reading.train.first > source.delivered }
 
   duration = plan.duration(meters, asked, source.steady_power)
   readings = measure_row(meters, source.steady_window(duration), proof_only(asked))
+  prove every i, meter in meters { readings[i].is_true_of(meter, source.load) } by {
+    reading_is_true(readings[i], meter, source.load)
+  }
+
   Run { report: Report { load: source.load, readings }, time_left: source.settling_left + duration }
 }
 
@@ -58,5 +64,21 @@ pub spec fn is_sound(readings: [Reading], meters: [Meter], asked: Target?) -> Bo
     readings[i].plate == meter.plate
       and readings[i].covers_error_of(meter)
       and readings[i].uncertainty <= plan.target_for(meter.plate, asked)
+  }
+}
+
+// Each meter has a reading, which is true of it at the load that the report names.
+pub spec fn Report.is_true_of(self, meters: [Meter]) -> Bool {
+  @readings.size == meters.size
+    and every i, meter in meters { @readings[i].is_true_of(meter, @load) }
+}
+
+// A meter that's bad at the reported load never passes, and one that's good there never fails.
+pub proof fn verdicts_are_deserved(report: Report, meters: [Meter], place: Size) {
+  require report.is_true_of(meters), place < meters.size
+
+  spec is_good = meters[place].hidden_error(report.load).abs() < meters[place].plate.limit.units
+  claim if report.readings[place].verdict() returns verdict {
+    if is_good { verdict is not :fail } else { verdict is not :pass }
   }
 }
