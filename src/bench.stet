@@ -38,6 +38,12 @@ pub type Bench {
 
   claim every meter in @meters { meter.is_turning_by(@source.delivered) }
 
+  // Nothing rewrites a result, and only time can finish a run or bring its end nearer.
+  claim every method { @history.agrees_with(old @history) }
+  claim every method except [advance, start_run] {
+    @has_same_runs_as(old self) or @has_aborted_run_of(old self)
+  }
+
 pub fn Bench.new(seed: Int) -> Bench { Bench { seed } }
 
 pub fn Bench.visit_tables(edit self, edit visitor: Visitor) { @history.visit_tables(edit visitor) }
@@ -94,6 +100,9 @@ pub fn Bench.start_run(edit self, asked: Target?) {
     @run is some(run) and is_sound(run.report.readings, @meters, asked)
   }
 
+  claim identical(@history, old @history)
+  claim if fails { identical(self, old self) }
+
   // No flash from before the run counts.
   claim if succeeds and @run is some(run) {
     every reading in run.report.readings { reading.train.first > @source.delivered }
@@ -116,6 +125,14 @@ pub fn Bench.advance(edit self, elapsed: Seconds) {
     every reading in run.report.readings { reading.train.last <= @source.delivered }
   }
 
+  // Its report is held until then, and is then kept under its number.
+  claim match old @run {
+    none => @has_same_runs_as(old self)
+    some(run) if elapsed >= run.time_left => @history.has_added(old @history, :finished(run.report))
+    some(run) => identical(@history, old @history)
+      and @run == Run { ..run, time_left: run.time_left - elapsed }
+  }
+
   @source.advance(elapsed)
   Run { report, time_left } = @run.take() else return
   if elapsed < time_left {
@@ -131,10 +148,26 @@ pub fn Bench.progress(self) -> Progress? {
 }
 
 pub fn Bench.report(self, number: Int) -> Report {
+  claim if @history.outcome(number) is some(:finished(report)) {
+    succeeds and result == report
+  } else {
+    fails
+  }
+
   if @progress()?.number == number { fail Refusal.running }
   match @history.outcome(number) {
     some(:finished(report)) => report
     some(:aborted) => fail Refusal.aborted
     none => fail Refusal.no_run
   }
+}
+
+// ## For claims
+
+spec fn Bench.has_same_runs_as(self, earlier: Bench) -> Bool {
+  @run == earlier.run and @history.next_number == earlier.history.next_number
+}
+
+spec fn Bench.has_aborted_run_of(self, earlier: Bench) -> Bool {
+  earlier.run is not none and @run is none and @history.has_added(earlier.history, :aborted)
 }
