@@ -50,6 +50,9 @@ pub fn Bench.visit_tables(edit self, edit visitor: Visitor) { @history.visit_tab
 
 // Clears the bench for the next test. Results are kept, since their callers may still want them.
 pub fn Bench.reset(edit self) {
+  claim @run is none and @meters.is_empty() and not @source.is_on
+  claim @source.load == Load { voltage: 0, current: 0, phase: 0 }
+
   @abort()
   @source.set(Load {}, false)
   @meters.clear()
@@ -58,6 +61,13 @@ pub fn Bench.reset(edit self) {
 // ## The row
 
 pub fn Bench.connect(edit self, plate: Nameplate) {
+  spec has_place = (old @meters).size < 256
+    and every meter in old @meters { meter.plate.serial != plate.serial }
+  claim succeeds == (has_place and not @source.is_on and @source.load.current <= plate.rating)
+  claim if succeeds {
+    any meter in @meters { meter.plate == plate and @meters == old @meters + [meter] }
+  }
+
   if @source.is_on { fail Refusal.live }
   if @meters.any(meter => meter.plate.serial == plate.serial) { fail Refusal.duplicate }
   if @meters.size >= max_meters { fail Refusal.row_full }
@@ -86,6 +96,9 @@ pub fn Bench.set_load(edit self, load: Load) {
 
 // Turning the output off is never refused, even in the middle of a run.
 pub fn Bench.set_output(edit self, is_on: Bool) {
+  claim @source.is_on == is_on and @source.load == old @source.load
+  claim @run == if is_on { old @run } else { none }
+
   if not is_on { @abort() }
   @source.set(@source.load, is_on)
 }
@@ -115,6 +128,8 @@ pub fn Bench.start_run(edit self, asked: Target?) {
 }
 
 pub fn Bench.abort(edit self) {
+  claim @run is none and @source == old @source and @meters == old @meters
+
   if @run.take() is not none { @history.record(:aborted) }
 }
 

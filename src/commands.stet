@@ -9,6 +9,27 @@ import ./units { Energy }
 
 // Returns the reply, without its last newline.
 pub fn carry_out(edit bench: Bench, command: Command) -> Text {
+  // A command that's refused changes nothing.
+  claim if fails { identical(bench, old bench) }
+
+  // Each command changes only what it's for.
+  spec was = old bench.source.load
+  claim if succeeds {
+    bench.source.load == match command {
+      :voltage(voltage) => Load { ..was, voltage }
+      :current(current) => Load { ..was, current }
+      :phase(phase) => Load { ..was, phase }
+      :reset => Load {}
+      else => was
+    }
+  }
+
+  claim bench.source.is_on == match command {
+    :output(is_on) => is_on
+    :reset => false
+    else => old bench.source.is_on
+  }
+
   match command {
     :connect(plate) => bench.connect(plate)
     :disconnect(serial) => bench.disconnect(serial)

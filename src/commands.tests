@@ -159,6 +159,14 @@ test "a run that's cut short has no result, and its number isn't used again" {
   expect bench.send("SKIP 60\nRESULT 1") fails :aborted
 }
 
+test "an abort leaves the source as it was, whether or not there's a run" {
+  var bench = running_bench()
+  expect bench.send("SKIP 3\n{each("ABORT", "ABORT\nABORT")}\nSTATUS")
+    == "OK output=steady voltage=240.000 current=15.000 phase=0.000 power=3600.000000"
+      + " reference=2000 run=none"
+  expect bench.send("RUN") == "OK run=2 remaining=3.903"
+}
+
 test "a result outlasts its load and its meter" {
   var bench = running_bench()
   reply = bench.send("SKIP 6\nRESULT 1")
@@ -168,7 +176,8 @@ test "a result outlasts its load and its meter" {
 test "a reset clears the bench in the middle of a run, and keeps earlier results" {
   var bench = running_bench()
   reply = bench.send("SKIP 6\nRESULT 1")
-  expect bench.send("RUN\nRESET\nSTATUS").starts_with("OK output=off voltage=0.000 current=0.000 ")
+  expect bench.send("PHASE 60\nRUN\nRESET\nSTATUS")
+    == "OK output=off voltage=0.000 current=0.000 phase=0.000 power=0.000000 reference=5000 run=none"
   expect bench.send("METERS") == "OK lines=0"
   expect bench.send("RESULT 1") == reply
   expect bench.send("RESULT 2") fails :aborted

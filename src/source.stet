@@ -56,6 +56,7 @@ pub fn Source.set(edit self, load: Load, is_on: Bool) {
 
 pub fn Source.advance(edit self, elapsed: Seconds) {
   claim @delivered == (old self).exact_delivered_after(elapsed.units)
+  claim @settling_left.units == max(0, (old @settling_left).units - elapsed.units)
 
   @delivered = @delivered_after(elapsed)
   @settling_left -= min(elapsed, @settling_left)
