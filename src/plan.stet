@@ -2,7 +2,7 @@
 import ./meter { error_is_bounded, Meter }
 import ./nameplate { Nameplate }
 import ./reading { measure }
-import ./reference { energy_per_count }
+import ./reference { count_at, energy_per_count }
 import ./units { energy_of, Percent, Seconds, Thousandths, Watts, Window }
 
 // The uncertainty that a run has to reach. Errors have four places, and can't be surer than this.
@@ -45,6 +45,12 @@ pub fn duration(meters: [Meter], asked: Target?, power: Watts) -> Seconds {
 pub proof fn energy_is_enough(meter: Meter, window: Window, target: Target) {
   require meter.is_turning_by(window.after)
   require window.until - window.after >= energy_needed(meter.plate, target)
+
+  // There are enough flashes and counts for `measure` to work with.
+  claim meter.flashes_in(window) is some(train)
+    and train.intervals >= 1
+    and count_at(train.last) - count_at(train.first) >= 2
+
   claim if measure(meter, window) returns reading { reading.uncertainty <= target }
 
   if measure(meter, window) returns reading {

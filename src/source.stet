@@ -15,6 +15,19 @@ pub type Source {
   pub readonly delivered: Energy = 0,
 }
   claim @steady_power == if @is_on { @load.power() } else { 0 }
+  claim @is_on or @settling_left == 0
+
+  // It settles for 2 s after it's turned on or changed, and only time can shorten that.
+  claim every method except [advance] {
+    @settling_left
+      == if not @is_on {
+        0
+      } else if old @is_on and @load == old @load {
+        old @settling_left
+      } else {
+        2
+      }
+  }
 
 pub fn Source.new() -> Source { Source {} }
 
@@ -45,7 +58,6 @@ pub fn Source.steady_window(self, duration: Seconds) -> Window {
 
 pub fn Source.set(edit self, load: Load, is_on: Bool) {
   claim @load == load and @is_on == is_on and @delivered == old @delivered
-  claim if is_on and (load != old @load or not old @is_on) { @settling_left == 2 }
 
   if load == @load and is_on == @is_on { return }
   @load = load
