@@ -1,6 +1,7 @@
 import ./nameplate { Nameplate }
 import ./plan { Target }
 import ./protocol
+import ./units { kilowatt_hour, Percent, Thousandths }
 
 const seed = 1
 
@@ -288,4 +289,118 @@ test "a result matches the flashes that are seen once the source is steady" (
   (first, last) = (seen[0], seen[seen.size - 1])
   expect number(reply, "flashes") == seen.size - 1
   expect last.0 - first.1 <= number(reply, "counts") <= last.1 - first.0
+}
+
+// ## An auditor who has only the replies
+
+// Returns a percentage from the reply, in parts per million.
+fn parts_per_million(reply: Str, name: Str) -> Int {
+  (Percent.read(field(reply, name)) else panic("not a percentage")).units
+}
+
+// Makes a twin of the meter away from the bench, and counts its flashes for 100,000,000 kWh.
+fn true_error(plate: Nameplate, bench_seed: Int, load: Load) -> Int {
+  flashes = Meter(plate, bench_seed, load, 0).total_flashes(i128(kilowatt_hour) * 100_000_000)
+  Int(flashes / plate.constant / 100) - 1_000_000
+}
+
+// Holds one line of a result to the rules. `truth` and `target` are in parts per million.
+fn audit_line(line: Str, plate: Nameplate, truth: Int, target: Int) {
+  error = parts_per_million(line, "error")
+  uncertainty = parts_per_million(line, "uncertainty")
+  limit = parts_per_million(line, "limit")
+  expect field(line, "serial") == plate.serial
+  expect limit == plate.limit.units
+  expect (error - truth).abs() <= uncertainty <= target
+
+  ratio = F64(number(line, "flashes")) / F64(plate.constant) / (F64(number(line, "counts")) / 1e6)
+  expect ((ratio - 1) * 1e6 - F64(error)).abs() < 0.500001
+
+  verdict = field(line, "verdict")
+  expect verdict is "pass" | "fail" | "unsure"
+  expect (verdict == "pass") == (error.abs() + uncertainty < limit)
+  expect (verdict == "fail") == (error.abs() - uncertainty >= limit)
+  expect verdict != if truth.abs() < limit { "fail" } else { "pass" }
+}
+
+// Runs the row, which should be at this load. Returns the result, once each line has been audited.
+fn Bench.audited_run(
+  edit self,
+  bench_seed: Int,
+  row: [Nameplate],
+  load: Load,
+  asked: Target?,
+) -> Text {
+  started = @send(if asked is some(target) { "RUN {target}" } else { "RUN" })
+
+  // At a tiny load, this would take thousands of SKIPs.
+  @advance(Thousandths.read(field(started, "remaining")) else panic("not a time"))
+  reply = @send("RESULT {field(started, "run")}")
+  lines = reply.lines()
+  expect lines[0]
+    == "OK voltage={load.voltage} current={load.current} phase={load.phase} lines={row.size}"
+  expect lines.size == 1 + row.size
+  for i, plate in row {
+    target = asked?.units else (plate.limit.units / 10)
+    audit_line(lines[1 + i], plate, true_error(plate, bench_seed, load), target)
+  }
+
+  reply
+}
+
+fn settings_for(load: Load) -> Text {
+  "VOLTAGE {load.voltage}\nCURRENT {load.current}\nPHASE {load.phase}"
+}
+
+// One more meter joins the row, before or after the load changes, and then the row is run.
+data Stage { plate: Nameplate, load: Load, is_connected_first: Bool, asked: Target? }
+type Stages = List<Stage> where 1 <= it.size <= 8
+
+test "every number in a result keeps the rules" (bench_seed: Int, stages: Stages) {
+  var bench = Bench(bench_seed), row = List<Nameplate>()
+  for i, stage in stages {
+    plate = Nameplate { ..stage.plate, serial: "M{i}" }
+    row.push(plate)
+    var load = stage.load
+    for connected in row { load.current = min(load.current, connected.rating) }
+
+    connect = "CONNECT {plate.serial} {plate.constant} {plate.rating} {plate.limit}"
+    setup = if stage.is_connected_first {
+      "CURRENT 0\n{connect}\n{settings_for(load)}"
+    } else {
+      "{settings_for(load)}\n{connect}"
+    }
+
+    expect bench.send("OUTPUT OFF\n{setup}\nOUTPUT ON") == "OK"
+    if load.power() == 0 {
+      expect bench.send("RUN") fails :no_power
+    } else {
+      _ = bench.audited_run(bench_seed, row, load, stage.asked)
+    }
+  }
+}
+
+test "a full row keeps the rules at two loads, and some meters are good at only one" {
+  var bench = Bench(seed)
+  row = List.filled_by(256, i => Nameplate {
+    serial: "M{i}",
+    constant: 10_000,
+    rating: 60,
+    limit: 0.5,
+  })
+
+  for plate in row { _ = bench.send("CONNECT {plate.serial} 10000 60 0.5") }
+
+  var results = List<List<Text>>()
+  for load in [
+    Load { voltage: 230, current: 60 },
+    Load { voltage: 110, current: 0.1, phase: -60 },
+  ] {
+    _ = bench.send("{settings_for(load)}\nOUTPUT ON")
+    reply = bench.audited_run(seed, row, load, none)
+    expect ["error=-", "error=0", "=pass", "=fail", "=unsure"].all(word => reply.contains(word))
+    results.push(reply.lines()[1..].map(line => field(line, "verdict")))
+  }
+
+  expect any i in 0..256 { results[0][i] == "pass" and results[1][i] == "fail" }
 }
