@@ -3,12 +3,19 @@
 import tasks
 import server/scenarios { checkpoint, close, send_sigterm, wait, write_bytes }
 
+const address = "127.0.0.1:8090"
+
 fn with_server(speed: Speed = 0, scenario: fn()) {
   scenarios.run(
     main,
-    settings: ["--listen", "127.0.0.1:8090", "--speed", "{speed}", "--seed", "1"],
+    settings: ["--listen", address, "--speed", "{speed}", "--seed", "1"],
     scenario,
   )
+}
+
+fn restart_with(flags: Str) {
+  arguments: List<Text> = "--listen {address} {flags}".words().map(word => copy word)
+  scenarios.start(arguments)
 }
 
 // Sends text on the named connection, which stays open, and returns what arrives within a second.
@@ -96,5 +103,49 @@ test "a shutdown doesn't wait for an idle caller" with scenarios {
     expect since.exit_codes() == [0]
     elapsed_ms = checkpoint().at - since.at
     expect elapsed_ms < 1000
+  })
+}
+
+// ## Options
+
+fn result_with(flags: Str) -> Text {
+  restart_with(flags)
+  _ = send("a", "CONNECT B 3200 5 2\nCONNECT C 500 100 10\n{light_load}RUN 0.0002\nSKIP 10000000\n")
+  reply = send("a", "RESULT 1\n")
+  close("a")
+  expect reply.contains(" lines=3\n")
+  reply
+}
+
+test "a seed repeats its meters, and another seed makes others" with scenarios {
+  with_server(() => {
+    first = result_with("--seed 7")
+    expect result_with("--seed 7") == first
+    expect result_with("--seed 8") != first
+  })
+}
+
+test "without a seed, each start makes other meters" with scenarios {
+  with_server(() => { expect result_with("") != result_with("") })
+}
+
+test "without a speed, the bench runs in real time" with scenarios {
+  with_server(() => {
+    restart_with("")
+    _ = send("a", light_load)
+    wait(2s)
+    expect send("a", "RUN\n") == "OK run=1 remaining=3903.000\n"
+    wait(3902s)
+    expect send("a", "RESULT 1\n").starts_with("ERR running")
+    wait(1s)
+    expect send("a", "RESULT 1\n").starts_with("OK ")
+  })
+}
+
+test "a bad option stops the server from starting" with scenarios {
+  scenarios.run(main, autostart: false, () => {
+    for flag in ["--speed=-1", "--speed 1000001", "--speed 0.5", "--seed x"] {
+      expect scenarios.run_command("--listen {address} {flag}").exit_code == 2
+    }
   })
 }
