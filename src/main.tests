@@ -106,6 +106,85 @@ test "a shutdown doesn't wait for an idle caller" with scenarios {
   })
 }
 
+// ## Limits on a connection
+
+fn is_closed(connection: Str) -> Bool { write_bytes(connection, "", 100ms).is_closed() }
+
+test "a caller may be silent for a day, and no longer" with scenarios {
+  opening = each("", "\n", "{light_load}RUN\n")
+  with_server(() => {
+    _ = send("wakes", opening)
+    _ = send("oversleeps", opening)
+    wait(24h - 5s)
+    expect send("wakes", "STATUS\n").starts_with("OK ")
+    wait(10s)
+    expect is_closed("oversleeps")
+    expect not is_closed("wakes")
+  })
+}
+
+test "a caller may pause for a minute in a line, and half a line never runs" with scenarios {
+  earlier_line = each("", "STATUS\n")
+  with_server(() => {
+    _ = send("slow", "{earlier_line}VOLTAGE 23")
+    _ = send("stuck", "{earlier_line}CURRENT 1")
+    wait(57s)
+    expect send("slow", "0\n") == "OK\n"
+    wait(4s)
+    expect is_closed("stuck")
+    expect send("slow", "STATUS\n").contains(" voltage=230.000 current=0.000 ")
+  })
+}
+
+test "half a line doesn't run when its caller hangs up" with scenarios {
+  with_server(() => {
+    _ = send("a", "CURRENT 1")
+    close("a")
+    wait(1s)
+    expect send("b", "STATUS\n").contains(" current=0.000 ")
+  })
+}
+
+test "a line may have 1,024 bytes, and no more" with scenarios {
+  ending = each("\n", "\r\n")
+  with_server(() => {
+    expect send("a", "METERS".pad_end(1024) + ending) == "OK lines=0\n"
+    expect send("a", "METERS".pad_end(1025) + ending) == "ERR too_long the line is too long\n"
+  })
+}
+
+// The real main has room for thousands in a scene, so test/crowded.stet is where that's filled.
+fn serve_two_callers() -> u8 {
+  options = listener.Options { ..talk.options, max_connections: 2 }
+  with Shared = state.new(1, 0) {
+    _ = listener.serve(
+      "127.0.0.1",
+      8090,
+      options,
+      _ => {},
+      connection => talk.handle_connection(edit connection),
+      talk.send_goodbye,
+    )
+  }
+
+  0
+}
+
+test "a caller is turned away until there's room, and takes no sleeper's place" with scenarios {
+  scenarios.run(serve_two_callers, () => {
+    for caller in ["a", "b"] { expect send(caller, "METERS\n") == "OK lines=0\n" }
+    wait(1h)
+    late = write_bytes("c", "CONNECT A 1000 60 1\n", 10s)
+    expect late.bytes() == "ERR crowded there are too many connections\n"
+    expect late.is_closed()
+    for caller in ["a", "b"] { expect send(caller, "METERS\n") == "OK lines=0\n" }
+
+    close("a")
+    wait(1s)
+    expect send("d", "METERS\n") == "OK lines=0\n"
+  })
+}
+
 // ## Options
 
 fn result_with(flags: Str) -> Text {
