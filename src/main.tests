@@ -31,6 +31,16 @@ test "callers share the bench, and a refusal leaves the connection open" with sc
   })
 }
 
+test "a command with bad arguments leaves the connection open" with scenarios {
+  with_server(() => {
+    expect send("a", "VOLTAGE\nVOLTAGE 230.0001\nMETERS\n").lines() == [
+      "ERR arguments the command takes other arguments",
+      "ERR value an argument is malformed or out of range",
+      "OK lines=0",
+    ]
+  })
+}
+
 test "nothing runs after a line that isn't a command, or is too long" with scenarios {
   with_server(() => {
     unknown = write_bytes("a", "EAT pears\nCONNECT A 1000 60 1\n", 1s)
@@ -226,5 +236,12 @@ test "a bad option stops the server from starting" with scenarios {
     for flag in ["--speed=-1", "--speed 1000001", "--speed 0.5", "--seed x"] {
       expect scenarios.run_command("--listen {address} {flag}").exit_code == 2
     }
+  })
+}
+
+test "a second server can't take the first one's address" with scenarios {
+  with_server(() => {
+    expect scenarios.run_command("--listen {address}").exit_code == 1
+    expect send("a", "METERS\n") == "OK lines=0\n"
   })
 }

@@ -26,6 +26,22 @@ test "a nameplate is refused beyond its ranges" {
   }
 }
 
+test "a setting, a skip and a target are accepted at the ends of their ranges" {
+  cases: List<(Text, Command)> = [
+    ("VOLTAGE 0", :voltage(0)),
+    ("VOLTAGE 1000", :voltage(1000)),
+    ("CURRENT 0", :current(0)),
+    ("CURRENT 1000", :current(1000)),
+    ("PHASE -360", :phase(-360)),
+    ("PHASE 360", :phase(360)),
+    ("SKIP 0", :skip(0)),
+    ("SKIP 1000000000", :skip(1_000_000_000)),
+    ("RUN 0.0002", :run(0.0002)),
+    ("RUN 10", :run(10)),
+  ]
+  for (line, command) in cases { expect parse(line) == command }
+}
+
 test "a setting is refused beyond the source's range" {
   expect parse("{each("VOLTAGE", "CURRENT")} {each("-0.001", "1000.001", "5A")}") fails :value
   expect parse(each("PHASE 360.001", "PHASE -360.001", "OUTPUT 1")) fails :value
