@@ -44,6 +44,8 @@ pub type Bench {
     @has_same_runs_as(old self) or @has_aborted_run_of(old self)
   }
 
+  claim every method { @seed == old @seed }
+
 pub fn Bench.new(seed: Int) -> Bench { Bench { seed } }
 
 pub fn Bench.visit_tables(edit self, edit visitor: Visitor) { @history.visit_tables(edit visitor) }
@@ -76,6 +78,13 @@ pub fn Bench.connect(edit self, plate: Nameplate) {
 }
 
 pub fn Bench.disconnect(edit self, serial: Serial) {
+  claim succeeds == (not @source.is_on and (old @meters).any(meter => meter.plate.serial == serial))
+  claim if succeeds {
+    any i, meter in old @meters {
+      meter.plate.serial == serial and @meters == (old @meters)[..i] + (old @meters)[i + 1..]
+    }
+  }
+
   if @source.is_on { fail Refusal.live }
   place = @meters.find_where(meter => meter.plate.serial == serial) else fail Refusal.no_meter
   _ = @meters.remove(place)
