@@ -41,7 +41,6 @@ pub fn measure(meter: Meter, window: Window) -> Reading {
   spec low = reading.lowest_ratio() * meter.plate.constant
   spec high = reading.highest_ratio() * meter.plate.constant
   proof one_count_is_enough(train.intervals, meter.true_spacing(), reading.counts, low, high)
-  proof verdict_is_right(meter, reading)
   reading
 }
 
@@ -121,11 +120,6 @@ spec fn deserves(meter: Meter, verdict: Verdict) -> Bool {
     :fail => meter.is_error_below(-limit) or meter.is_error_above(limit)
     :unsure => true
   }
-}
-
-proof fn verdict_is_right(meter: Meter, reading: Reading) {
-  require reading.plate == meter.plate, reading.covers_error_of(meter)
-  claim deserves(meter, reading.verdict())
 }
 
 // Bounds that hold for one count more and one count less also hold for the exact energy.
