@@ -195,6 +195,16 @@ test "a caller is turned away until there's room, and takes no sleeper's place" 
   })
 }
 
+test "a caller that has never spoken gives way to a new one" with scenarios {
+  scenarios.run(serve_two_callers, () => {
+    expect send("a", "METERS\n") == "OK lines=0\n"
+    _ = send("silent", "")
+    wait(5s)
+    expect send("c", "METERS\n") == "OK lines=0\n"
+    expect is_closed("silent") and not is_closed("a")
+  })
+}
+
 // ## Options
 
 fn result_with(flags: Str) -> Text {
