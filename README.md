@@ -25,6 +25,8 @@ prints
 
 All callers share one bench, with no sign-in. A run carries on if its caller disconnects. Nothing is saved when the server stops.
 
+Give the server 128 MB, since its results can take 45 MB and its callers half of the whole. With less, a crowd may get callers disconnected, and once results fill the memory, `RUN` gets `ERR no_memory` until a restart.
+
 ## Commands
 
 A command is one line. Its reply is `OK` with any `name=value` fields, or `ERR`, a word from [src/refusal.stet](src/refusal.stet) and an explanation. A reply that ends in `lines=N` is followed by N lines. A refused command changes nothing, and an unknown one also closes the connection.

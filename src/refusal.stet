@@ -12,6 +12,7 @@ pub table Refusal | explanation: Str {
   busy            | "a run is in progress"
   row_empty       | "no meter is connected"
   no_power        | "the output is off, or the load has no active power"
+  no_memory       | "the server has no room for another result"
   no_run          | "there is no such run, or it's too old"
   running         | "that run hasn't finished"
   aborted         | "that run was aborted"
