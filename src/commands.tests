@@ -147,6 +147,13 @@ test "a run needs a meter and some power" {
   expect bench.send("OUTPUT ON\n{each("VOLTAGE 0", "CURRENT 0", "PHASE 90")}\nRUN") fails :no_power
 }
 
+test "a load of less than a microwatt can be run" {
+  var bench = Bench(seed)
+  load = each("VOLTAGE 24\nPHASE 89.999", "VOLTAGE 0.001\nPHASE 120")
+  expect bench.send("CONNECT A 1000 60 1\nCURRENT 0.001\n{load}\nOUTPUT ON\nRUN")
+    .starts_with("OK run=1 ")
+}
+
 test "the load is locked during a run" {
   var bench = running_bench()
   expect bench.send(each("VOLTAGE 230", "CURRENT 1", "PHASE 60", "RUN")) fails :busy
