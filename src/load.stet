@@ -9,6 +9,9 @@ pub data Load {
 
 // Returns the size of the active power. The meters and the reference count it in either direction.
 pub fn Load.power(self) -> Watts {
+  claim (result > 0)
+    == (@voltage > 0 and @current > 0 and @phase.abs() != 90 and @phase.abs() != 270)
+
   apparent = F64(@voltage.units * @current.units)
   microwatts =
     (apparent * @radians().cos().abs()).round().to_int() else panic("a cosine is between -1 and 1")
