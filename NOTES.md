@@ -16,6 +16,7 @@
 ## Other rules
 - A meter whose rating is below the set current can't be connected, even with the output off.
 - Meters and the reference count energy in either direction, so any phase can be tested but a right angle, which has no active power.
+- Power is rounded to the nearest microwatt, but a load that has any gives at least one.
 - While it settles, the source gives half its power. `METERS` and `STATUS` show those flashes and counts.
 - Repeating a setting doesn't make the source settle again.
 - A run is never refused for its length, though one at a tiny load can take years of bench time.

@@ -13,9 +13,10 @@ pub fn Load.power(self) -> Watts {
     == (@voltage > 0 and @current > 0 and @phase.abs() != 90 and @phase.abs() != 270)
 
   apparent = F64(@voltage.units * @current.units)
+  if apparent == 0 or @phase.units.floor_mod(180_000) == 90_000 { return 0 }
   microwatts =
     (apparent * @radians().cos().abs()).round().to_int() else panic("a cosine is between -1 and 1")
-  Millionths.units(microwatts)
+  Millionths.units(max(microwatts, 1))
 }
 
 pub fn Load.radians(self) -> F64 { (F64(@phase.units) / 1000).to_radians() }
