@@ -22,8 +22,11 @@ pub type Bench {
   // The current is never above the rating of any meter that's connected.
   claim every meter in @meters { @source.load.current <= meter.plate.rating }
 
+  // Only time shortens the settling, or delivers any energy.
+  claim every method except [advance] { @source.is_at_same_time_as(old @source) }
+
   // While the source is settling, none of the flashes that count has come yet.
-  claim if @run is some(run) and @source.is_settling() {
+  claim if @run is some(run) and @source.settling_left > 0 {
     every reading in run.report.readings { reading.train.first > @source.delivered }
   }
 
@@ -96,6 +99,7 @@ pub fn Bench.set_load(edit self, load: Load) {
   claim succeeds
     == (old @run is none and (old @meters).all(meter => load.current <= meter.plate.rating))
   claim if succeeds { @source.load == load } else { identical(self, old self) }
+  claim @source.is_on == old @source.is_on
 
   if @run is not none { fail Refusal.busy }
   if @meters.any(meter => load.current > meter.plate.rating) { fail Refusal.overcurrent }
@@ -143,6 +147,8 @@ pub fn Bench.abort(edit self) {
 }
 
 pub fn Bench.advance(edit self, elapsed: Seconds) {
+  claim @source.has_advanced(old @source, elapsed)
+
   // A run ends exactly when its time is up, and by then each flash that it counts has come.
   claim if old @run is some(run) { (@run is none) == (elapsed >= run.time_left) }
   claim if old @run is some(run) and @run is none {

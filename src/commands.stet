@@ -30,6 +30,11 @@ pub fn carry_out(edit bench: Bench, command: Command) -> Text {
     else => old bench.source.is_on
   }
 
+  claim match command {
+    :skip(time) => bench.source.has_advanced(old bench.source, time)
+    else => bench.source.is_at_same_time_as(old bench.source)
+  }
+
   match command {
     :connect(plate) => bench.connect(plate)
     :disconnect(serial) => bench.disconnect(serial)

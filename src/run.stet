@@ -54,7 +54,7 @@ pub spec fn Run.keeps_step_with(self, source: Source) -> Bool {
   settled = source.exact_delivered_after(source.settling_left.units)
   end = source.exact_delivered_after(@time_left.units)
   source.is_on and source.load == @report.load and every reading in @report.readings {
-    (not source.is_settling() or settled < reading.train.first) and reading.train.last <= end
+    (source.settling_left == 0 or settled < reading.train.first) and reading.train.last <= end
   }
 }
 

@@ -16,18 +16,7 @@ pub type Source {
 }
   claim @steady_power == if @is_on { @load.power() } else { 0 }
   claim @is_on or @settling_left == 0
-
-  // It settles for 2 s after it's turned on or changed, and only time can shorten that.
-  claim every method except [advance] {
-    @settling_left
-      == if not @is_on {
-        0
-      } else if old @is_on and @load == old @load {
-        old @settling_left
-      } else {
-        2
-      }
-  }
+  claim every method except [advance] { @is_at_same_time_as(old self) }
 
 pub fn Source.new() -> Source { Source {} }
 
@@ -67,11 +56,33 @@ pub fn Source.set(edit self, load: Load, is_on: Bool) {
 }
 
 pub fn Source.advance(edit self, elapsed: Seconds) {
-  claim @delivered == (old self).exact_delivered_after(elapsed.units)
-  claim @settling_left.units == max(0, (old @settling_left).units - elapsed.units)
+  claim @has_advanced(old self, elapsed)
 
   @delivered = @delivered_after(elapsed)
   @settling_left -= min(elapsed, @settling_left)
+}
+
+// ## For claims
+
+// No time has passed. So if it has been turned on or changed, it has all of its 2 s to settle.
+pub spec fn Source.is_at_same_time_as(self, earlier: Source) -> Bool {
+  settling_left = if not @is_on {
+    0
+  } else if earlier.is_on and @load == earlier.load {
+    earlier.settling_left
+  } else {
+    2
+  }
+
+  @settling_left == settling_left and @delivered == earlier.delivered
+}
+
+// Just this much time has passed, at the same settings.
+pub spec fn Source.has_advanced(self, earlier: Source, elapsed: Seconds) -> Bool {
+  @load == earlier.load
+    and @is_on == earlier.is_on
+    and @delivered == earlier.exact_delivered_after(elapsed.units)
+    and @settling_left.units == max(0, earlier.settling_left.units - elapsed.units)
 }
 
 // This is `delivered_after` for claims, where nothing can overflow.
