@@ -26,7 +26,11 @@ pub fn History.record(edit self, take outcome: Outcome) {
   @next_number += 1
 }
 
-pub fn History.outcome(self, number: Int) -> read Outcome? { @outcomes.get(number) }
+pub fn History.outcome(self, number: Int) -> read Outcome? {
+  claim (result is not none) == (max(1, @next_number - 1000) <= number < @next_number)
+
+  @outcomes.get(number)
+}
 
 // ## For claims
 
