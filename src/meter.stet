@@ -65,9 +65,7 @@ pub data FlashTrain { first: Energy, last: Energy, intervals: Int }
 // Returns none unless the meter flashes at least twice in the window.
 pub fn Meter.flashes_in(self, window: Window) -> FlashTrain? {
   claim if result is some(train) { window.after < train.first < train.last <= window.until }
-  claim if result is some(train) {
-    train.last - train.first == train.intervals * @true_spacing()
-  }
+  claim if result is some(train) { @gives_train(train) }
 
   // Less than one flash's energy is lost at each end.
   spec least_span = window.until - window.after - 2 * @plate.longest_spacing()
@@ -102,6 +100,13 @@ spec fn gives_error(plate: Nameplate, spacing: Int, error: Int) -> Bool {
   (million + error) * plate.constant * spacing
     <= kilowatt_hour * million
     < (million + error + 1) * plate.constant * spacing
+}
+
+// Whether it really flashes at each end of the train, and that many flashes apart.
+pub spec fn Meter.gives_train(self, train: FlashTrain) -> Bool {
+  train.first >= @first_flash
+    and (train.first - @first_flash) % @spacing == 0
+    and train.last - train.first == train.intervals * @spacing
 }
 
 pub spec fn Meter.true_spacing(self) -> Int { @spacing }

@@ -18,7 +18,7 @@ pub data Reading {
 // The count starts and stops on a flash, so the meter's side is exact, and the reference's is off
 // by less than one.
 pub fn measure(meter: Meter, window: Window) -> Reading {
-  claim result.plate == meter.plate
+  claim result.plate == meter.plate and result.is_counted_from(meter)
   claim window.after < result.train.first < result.train.last <= window.until
 
   // The true error is within the uncertainty of the reported one.
@@ -96,6 +96,12 @@ spec fn Reading.highest_ratio(self) -> Int { million + @error.units + @uncertain
 // The uncertainty is at most one count's share of the ratio, plus two in the last place.
 spec fn Reading.is_tight(self) -> Bool {
   (@uncertainty.units - 2) * (@counts - 1) <= million + @error.units
+}
+
+// Its flashes are ones that the meter gives, and its counts come between them.
+pub spec fn Reading.is_counted_from(self, meter: Meter) -> Bool {
+  meter.gives_train(@train)
+    and @counts == @train.last / energy_per_count - @train.first / energy_per_count
 }
 
 pub spec fn Reading.covers_error_of(self, meter: Meter) -> Bool {

@@ -58,10 +58,11 @@ pub spec fn Run.keeps_step_with(self, source: Source) -> Bool {
   }
 }
 
-// Each meter has a reading, which is true to it and as sure as was asked.
+// Each meter has a reading, which is counted from its flashes, true to it and as sure as was asked.
 pub spec fn is_sound(readings: [Reading], meters: [Meter], asked: Target?) -> Bool {
   readings.size == meters.size and every i, meter in meters {
     readings[i].plate == meter.plate
+      and readings[i].is_counted_from(meter)
       and readings[i].covers_error_of(meter)
       and readings[i].uncertainty <= plan.target_for(meter.plate, asked)
   }
