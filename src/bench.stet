@@ -41,6 +41,8 @@ pub type Bench {
 
   claim every meter in @meters { meter.is_turning_by(@source.delivered) }
 
+  claim every method except [connect, disconnect, reset] { @has_same_row_as(old self) }
+
   // Nothing rewrites a result, and only time can finish a run or bring its end nearer.
   claim every method { @history.agrees_with(old @history) }
   claim every method except [advance, start_run] {
@@ -69,9 +71,7 @@ pub fn Bench.connect(edit self, plate: Nameplate) {
   spec has_place = (old @meters).size < 256
     and every meter in old @meters { meter.plate.serial != plate.serial }
   claim succeeds == (has_place and not @source.is_on and @source.load.current <= plate.rating)
-  claim if succeeds {
-    any meter in @meters { meter.plate == plate and @meters == old @meters + [meter] }
-  }
+  claim if succeeds { @has_connected(old self, plate) }
 
   if @source.is_on { fail Refusal.live }
   if @meters.any(meter => meter.plate.serial == plate.serial) { fail Refusal.duplicate }
@@ -82,11 +82,7 @@ pub fn Bench.connect(edit self, plate: Nameplate) {
 
 pub fn Bench.disconnect(edit self, serial: Serial) {
   claim succeeds == (not @source.is_on and (old @meters).any(meter => meter.plate.serial == serial))
-  claim if succeeds {
-    any i, meter in old @meters {
-      meter.plate.serial == serial and @meters == (old @meters)[..i] + (old @meters)[i + 1..]
-    }
-  }
+  claim if succeeds { @has_disconnected(old self, serial) }
 
   if @source.is_on { fail Refusal.live }
   place = @meters.find_where(meter => meter.plate.serial == serial) else fail Refusal.no_meter
@@ -193,6 +189,21 @@ pub fn Bench.report(self, number: Int) -> Report {
 }
 
 // ## For claims
+
+pub spec fn Bench.has_same_row_as(self, earlier: Bench) -> Bool {
+  @meters.size == earlier.meters.size
+    and every i, meter in @meters { meter.is_same_meter_as(earlier.meters[i]) }
+}
+
+pub spec fn Bench.has_connected(self, earlier: Bench, plate: Nameplate) -> Bool {
+  any meter in @meters { meter.plate == plate and @meters == earlier.meters + [meter] }
+}
+
+pub spec fn Bench.has_disconnected(self, earlier: Bench, serial: Serial) -> Bool {
+  any i, meter in earlier.meters {
+    meter.plate.serial == serial and @meters == earlier.meters[..i] + earlier.meters[i + 1..]
+  }
+}
 
 spec fn Bench.has_same_runs_as(self, earlier: Bench) -> Bool {
   @run == earlier.run and @history.next_number == earlier.history.next_number

@@ -35,6 +35,15 @@ pub fn carry_out(edit bench: Bench, command: Command) -> Text {
     else => bench.source.is_at_same_time_as(old bench.source)
   }
 
+  claim if succeeds {
+    match command {
+      :connect(plate) => bench.has_connected(old bench, plate)
+      :disconnect(serial) => bench.has_disconnected(old bench, serial)
+      :reset => bench.meters.is_empty()
+      else => bench.has_same_row_as(old bench)
+    }
+  }
+
   match command {
     :connect(plate) => bench.connect(plate)
     :disconnect(serial) => bench.disconnect(serial)

@@ -39,7 +39,7 @@ fn spacing_with(plate: Nameplate, error: HiddenError) -> Int {
 
 // The flash that's already on its way stays where it is, and the new load spaces the later ones.
 pub fn Meter.change_load(edit self, load: Load, delivered: Energy) {
-  claim @plate == old @plate and @flaws == old @flaws and @is_driven_at(load)
+  claim @is_same_meter_as(old self) and @is_driven_at(load)
   claim if (old self).is_turning_by(delivered) { @is_turning_by(delivered) }
 
   flashes = @flashes_at_this_load(delivered)
@@ -81,6 +81,10 @@ pub fn Meter.flashes_in(self, window: Window) -> FlashTrain? {
 }
 
 // ## The truth, for claims
+
+pub spec fn Meter.is_same_meter_as(self, other: Meter) -> Bool {
+  @plate == other.plate and @flaws == other.flaws
+}
 
 // Whether its next flash is no further off than any two of its flashes could be.
 pub spec fn Meter.is_turning_by(self, delivered: Int) -> Bool {
