@@ -44,9 +44,9 @@ pub type Bench {
   claim every method except [connect, disconnect, reset] { @has_same_row_as(old self) }
 
   // Nothing rewrites a result, and only time can finish a run or bring its end nearer.
-  claim every method { @history.agrees_with(old @history) }
+  claim every method { @keeps_results_of(old self) }
   claim every method except [advance, start_run] {
-    @has_same_runs_as(old self) or @has_aborted_run_of(old self)
+    @has_same_runs_as(old self) or @has_aborted_any_run_of(old self)
   }
 
   claim every method { @seed == old @seed }
@@ -118,10 +118,7 @@ pub data Progress { number: Int, time_left: Seconds }
 
 pub fn Bench.start_run(edit self, asked: Target?) {
   claim succeeds == (old @run is none and not @meters.is_empty() and @source.steady_power > 0)
-  claim if succeeds {
-    @run is some(run) and is_sound(run.report.readings, @meters, asked)
-  }
-
+  claim if succeeds { @has_started_run(old self, asked) }
   claim identical(@history, old @history)
   claim if fails { identical(self, old self) }
 
@@ -151,13 +148,7 @@ pub fn Bench.advance(edit self, elapsed: Seconds) {
     every reading in run.report.readings { reading.train.last <= @source.delivered }
   }
 
-  // Its report is held until then, and is then kept under its number.
-  claim match old @run {
-    none => @has_same_runs_as(old self)
-    some(run) if elapsed >= run.time_left => @history.has_added(old @history, :finished(run.report))
-    some(run) => identical(@history, old @history)
-      and @run == Run { ..run, time_left: run.time_left - elapsed }
-  }
+  claim @has_run_for(old self, elapsed)
 
   @source.advance(elapsed)
   Run { report, time_left } = @run.take() else return
@@ -205,10 +196,33 @@ pub spec fn Bench.has_disconnected(self, earlier: Bench, serial: Serial) -> Bool
   }
 }
 
-spec fn Bench.has_same_runs_as(self, earlier: Bench) -> Bool {
+pub spec fn Bench.has_same_runs_as(self, earlier: Bench) -> Bool {
   @run == earlier.run and @history.next_number == earlier.history.next_number
 }
 
-spec fn Bench.has_aborted_run_of(self, earlier: Bench) -> Bool {
-  earlier.run is not none and @run is none and @history.has_added(earlier.history, :aborted)
+pub spec fn Bench.has_started_run(self, earlier: Bench, asked: Target?) -> Bool {
+  earlier.run is none
+    and @history.next_number == earlier.history.next_number
+    and @run is some(run)
+    and is_sound(run.report.readings, @meters, asked)
+}
+
+// A run's report is held until its time is up, and is then kept under its number.
+pub spec fn Bench.has_run_for(self, earlier: Bench, elapsed: Seconds) -> Bool {
+  match earlier.run {
+    none => @has_same_runs_as(earlier)
+    some(run) if elapsed >= run.time_left =>
+      @history.has_added(earlier.history, :finished(run.report))
+    some(run) => identical(@history, earlier.history)
+      and @run == Run { ..run, time_left: run.time_left - elapsed }
+  }
+}
+
+pub spec fn Bench.has_aborted_any_run_of(self, earlier: Bench) -> Bool {
+  if earlier.run is none { return @has_same_runs_as(earlier) }
+  @run is none and @history.has_added(earlier.history, :aborted)
+}
+
+pub spec fn Bench.keeps_results_of(self, earlier: Bench) -> Bool {
+  @history.agrees_with(earlier.history)
 }

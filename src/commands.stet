@@ -44,6 +44,16 @@ pub fn carry_out(edit bench: Bench, command: Command) -> Text {
     }
   }
 
+  claim bench.keeps_results_of(old bench)
+  claim if succeeds {
+    match command {
+      :run(target) => bench.has_started_run(old bench, target)
+      :skip(time) => bench.has_run_for(old bench, time)
+      :abort | :reset | :output(false) => bench.has_aborted_any_run_of(old bench)
+      else => bench.has_same_runs_as(old bench)
+    }
+  }
+
   match command {
     :connect(plate) => bench.connect(plate)
     :disconnect(serial) => bench.disconnect(serial)
