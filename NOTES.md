@@ -24,4 +24,5 @@
 - Percentages have up to four decimal places, and volts, amps, degrees and seconds up to three. A finer number is refused, and not rounded.
 - The row holds 256 meters, and the last 1,000 runs are kept, counting aborted ones.
 - A blank line gets no reply. A line of over 1,024 bytes gets `ERR too_long`, a caller that there's no room for gets `ERR crowded`, and both are disconnected. So is a caller that's silent for a day, or for a minute partway through a line.
-- When there's no room, a caller that has yet to send its first line can lose its place to a new one.
+- A caller whose unread replies have backed up for a minute is disconnected, and the rest of its commands don't run.
+- When there's no room, a caller that has yet to send its first line, or has spent over a minute on one, can lose its place to a new one.

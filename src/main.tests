@@ -163,6 +163,20 @@ test "a line may have 1,024 bytes, and no more" with scenarios {
   })
 }
 
+test "a caller may leave a batch of replies unread for a minute, and no longer" with scenarios {
+  batch = "STATUS\n".repeat(2000)
+  with_server(() => {
+    _ = write_bytes("slow", "{batch}VOLTAGE 230\n", 0s)
+    _ = write_bytes("stuck", "{batch}CURRENT 1\n", 0s)
+    wait(55s)
+    expect send("a", "STATUS\n").contains(" voltage=0.000 ")
+    expect send("slow", "").ends_with("\nOK\n")
+    wait(10s)
+    _ = send("stuck", "")
+    expect send("a", "STATUS\n").contains(" voltage=230.000 current=0.000 ")
+  })
+}
+
 // The real main has room for thousands in a scene, so test/crowded.stet is where that's filled.
 fn serve_two_callers() -> u8 {
   options = listener.Options { ..talk.options, max_connections: 2 }
@@ -202,6 +216,20 @@ test "a caller that has never spoken gives way to a new one" with scenarios {
     wait(5s)
     expect send("c", "METERS\n") == "OK lines=0\n"
     expect is_closed("silent") and not is_closed("a")
+  })
+}
+
+test "a caller that takes minutes over a line gives way to a new one" with scenarios {
+  scenarios.run(serve_two_callers, () => {
+    for caller in ["a", "slow"] { expect send(caller, "METERS\n") == "OK lines=0\n" }
+    for _ in 0..3 {
+      _ = send("slow", " ")
+      wait(30s)
+    }
+
+    expect not is_closed("slow")
+    expect send("c", "METERS\n") == "OK lines=0\n"
+    expect is_closed("slow") and not is_closed("a")
   })
 }
 
