@@ -4,6 +4,8 @@
 - Is a meter exactly on its limit "inside" it? We say no: the size of its error plus the uncertainty has to be less than the limit.
 - Should a meter that doesn't pass always be called a failure? We say `fail` only if it's surely outside its limit, and otherwise `unsure`, which a longer run may settle.
 - Should each caller get a bench of their own? We give all callers the same one, like a real instrument, so a script can reconnect during a long run. There's no sign-in, so any caller can spoil another's test.
+- Who should keep a place on a full server? We favor callers that have sent a line, so idle ones can shut out all others for a day, while a script that connects early and says nothing can be dropped. We could drop the idle ones, or nobody.
+- Should old results make way for new ones when memory is short? We keep them and refuse new runs, so that no result is lost early, but then only a restart makes room.
 
 ## Rules that must always hold
 1. A flash that comes while the source is settling never counts toward my result.

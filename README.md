@@ -59,20 +59,20 @@ A meter's hidden error varies with the current, the phase and the voltage, and i
 ## What's proved, and what's tested
 
 These are proved of the bench, for any order of commands:
-- The source settles for 2 seconds after it's turned on or changed, and while it stays on, only time shortens that. No flash that comes while it's settling, or before the run starts, counts toward a result.
+- The source settles for 2 seconds after it's turned on or changed, and while it stays on, only time shortens that. A result counts only flashes that its meter really gives, and none that comes while the source is settling or before the run starts.
 - A meter passes exactly when its error plus the uncertainty is inside its limit, and fails exactly when its error minus the uncertainty reaches it.
 - The current is never above a connected meter's rating. Between runs, any load within the ratings is accepted. With the output off, so is any new meter that can take the current, until the row has 256.
 - A meter's hidden error, at the load that the result names, is within the uncertainty of the reported one. So a meter that's bad at that load never passes, and one that's good there never fails.
-- A run is long enough to give every meter a reading with the uncertainty that was asked for, or better.
+- Between runs, the bench starts one whenever it has a meter, the output is on, the voltage and current are above zero, and the phase isn't a right angle. The run is long enough to give every meter a reading with the uncertainty that was asked for, or better.
 - The output stays on, at one load, for as long as a run lasts. Only time finishes a run, exactly when its length is up, and every flash that it counts has come by then.
-- The last 1,000 runs are kept. Asking for one gets that run's report, unchanged, and a run that's aborted or unfinished has none.
-- A refused command changes nothing. Only its own command or `RESET` changes a setting or the output. An abort ends just the run, and a reset clears the run, the row, the output and the whole load.
+- The last 1,000 runs are kept. The bench has each one's report under its number, unchanged, and a run that's aborted or unfinished has none.
+- A refused command changes nothing. Only its own command or `RESET` changes a setting, the output or the row, and a connected meter keeps its nameplate and its flaws. An abort ends just the run, and a reset clears the run, the row, the output and the whole load.
 
-The proofs start at a command that has been parsed, and stop before its reply is worded. They take a load's power and a meter's hidden error to be whatever the formulas for those give. So these are only tested:
+The proofs start at a command that has been parsed and has passed the check on memory. They cover what it does to the bench, but not what goes into its reply. They take the size of a load's power and a meter's hidden error to be whatever the formulas for those give. So these are only tested:
 - **The numbers that you read.** The text of results is held to the rules above, on generated meters, loads and seeds, and to the flashes that a watcher of `METERS` sees.
 - **Commands and the clock.** Parsing has examples at the ends of each range. Generated commands and pauses are compared with a plain model of the bench, which covers what each command asks of the bench, its refusals, `STATUS` and `METERS`.
 - **The formulas** for power and hidden errors, and that a seed decides its meters.
-- **The server.** Its options, racing callers, its time limits, long lines and `ERR crowded` are tested on a simulated network, and a crowd on the built program too.
+- **The server.** Its options, racing callers, its time limits, long lines and `ERR crowded` are tested on a simulated network, and a crowd and a shortage of memory on the built program.
 
 That no number overflows or leaves its range is checked at run time, and tested with a full row at the smallest and largest loads. The proofs say nothing of a command that fails such a check.
 
