@@ -68,7 +68,7 @@ These are proved of the bench, for any order of commands:
 - The last 1,000 runs are kept. The bench has each one's report under its number, unchanged, and a run that's aborted or unfinished has none.
 - A refused command changes nothing. Only its own command or `RESET` changes a setting, the output or the row, and a connected meter keeps its nameplate and its flaws. An abort ends just the run, and a reset clears the run, the row, the output and the whole load.
 
-The proofs start at a command that has been parsed and has passed the check on memory. They cover what it does to the bench, but not what goes into its reply. They take the size of a load's power and a meter's hidden error to be whatever the formulas for those give. So these are only tested:
+The proofs start at a command that has been parsed and has passed the check on memory. They cover what it does to the bench, but not what goes into its reply, or that nothing but the bench refuses it. They take the size of a load's power and a meter's hidden error to be whatever the formulas for those give. So these are only tested:
 - **The numbers that you read.** The text of results is held to the rules above, on generated meters, loads and seeds, and to the flashes that a watcher of `METERS` sees.
 - **Commands and the clock.** Parsing has examples at the ends of each range. Generated commands and pauses are compared with a plain model of the bench, which covers what each command asks of the bench, its refusals, `STATUS` and `METERS`.
 - **The formulas** for power and hidden errors, and that a seed decides its meters.
