@@ -78,4 +78,4 @@ That no number overflows or leaves its range is checked at run time, and tested 
 
 ## The code
 
-In src/, a line goes through talk, protocol, state and commands to bench, which has the rules. Below that, source, meter, flaws and reference simulate the hardware, and plan, run and reading do the measuring.
+In src/, a line goes through talk, protocol, state and commands to rig, which has the rules. Below that, source, meter, flaws and reference simulate the hardware, and timing, run and reading do the measuring.

@@ -1,5 +1,5 @@
 // Carries out a command on the bench, and words its reply.
-import ./bench { Bench }
+import ./rig { Bench }
 import ./load { Load }
 import ./meter { Meter }
 import ./protocol { Command }

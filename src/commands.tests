@@ -1,5 +1,5 @@
 import ./nameplate { Nameplate }
-import ./plan { Target }
+import ./timing { Target }
 import ./protocol
 import ./units { kilowatt_hour, Percent, Thousandths }
 

@@ -1,6 +1,6 @@
 // Parses a line into a command. Each number's range is checked here, where it comes in.
 import ./nameplate { Limit, MeterConstant, Nameplate, Rating, Serial }
-import ./plan { Target }
+import ./timing { Target }
 import ./refusal { Refusal }
 import ./units { Amps, Degrees, Percent, Seconds, Thousandths, Volts }
 

@@ -1,7 +1,7 @@
 // One test of the whole row, at one load.
 import ./load { Load }
 import ./meter { Meter }
-import ./plan { Target }
+import ./timing { Target }
 import ./reading { measure, Reading, reading_is_true }
 import ./source { Source }
 import ./units { Seconds, Window }
@@ -21,7 +21,7 @@ pub fn Run.start(source: Source, meters: [Meter], asked: Target?) -> Run {
   claim is_sound(result.report.readings, meters, asked)
   claim every reading in result.report.readings { reading.train.first > source.delivered }
 
-  duration = plan.duration(meters, asked, source.steady_power)
+  duration = timing.duration(meters, asked, source.steady_power)
   readings = measure_row(meters, source.steady_window(duration), proof_only(asked))
   prove every i, meter in meters { readings[i].is_true_of(meter, source.load) } by {
     reading_is_true(readings[i], meter, source.load)
@@ -34,7 +34,7 @@ fn measure_row(meters: [Meter], window: Window, asked: ProofOnly<Target?>) -> Li
   proved require every meter in meters {
     meter.is_turning_by(window.after)
       and window.until - window.after
-        >= plan.energy_needed(meter.plate, plan.target_for(meter.plate, asked))
+        >= timing.energy_needed(meter.plate, timing.target_for(meter.plate, asked))
   }
 
   claim is_sound(result, meters, asked)
@@ -43,7 +43,7 @@ fn measure_row(meters: [Meter], window: Window, asked: ProofOnly<Target?>) -> Li
   }
 
   meters.map(meter => {
-    proof plan.energy_is_enough(meter, window, plan.target_for(meter.plate, asked))
+    proof timing.energy_is_enough(meter, window, timing.target_for(meter.plate, asked))
     measure(meter, window)
   })
 }
@@ -64,7 +64,7 @@ pub spec fn is_sound(readings: [Reading], meters: [Meter], asked: Target?) -> Bo
     readings[i].plate == meter.plate
       and readings[i].is_counted_from(meter)
       and readings[i].covers_error_of(meter)
-      and readings[i].uncertainty <= plan.target_for(meter.plate, asked)
+      and readings[i].uncertainty <= timing.target_for(meter.plate, asked)
   }
 }
 

@@ -2,7 +2,7 @@
 // the bench stays as it was and the other connections carry on.
 import shared_state { SharedState, Visitor }
 import server/config
-import ./bench { Bench }
+import ./rig { Bench }
 import ./clock { BenchClock, Speed }
 import ./commands
 import ./protocol { Command }

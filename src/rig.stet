@@ -4,7 +4,7 @@ import ./history { History }
 import ./load { Load }
 import ./meter { Meter }
 import ./nameplate { Nameplate, Serial }
-import ./plan { Target }
+import ./timing { Target }
 import ./refusal { Refusal }
 import ./run { is_sound, Report, Run }
 import ./source { Source }
