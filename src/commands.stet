@@ -1,5 +1,5 @@
 // Carries out a command on the bench, and words its reply.
-import ./rig { Bench }
+import ./bench { Bench }
 import ./load { Load }
 import ./meter { Meter }
 import ./protocol { Command }
@@ -13,9 +13,9 @@ pub fn carry_out(edit bench: Bench, command: Command) -> Text {
   claim if fails { identical(bench, old bench) }
 
   // Each command changes only what it's for.
-  spec was = old bench.source.load
+  spec was = old bench.rig.source.load
   claim if succeeds {
-    bench.source.load == match command {
+    bench.rig.source.load == match command {
       :voltage(voltage) => Load { ..was, voltage }
       :current(current) => Load { ..was, current }
       :phase(phase) => Load { ..was, phase }
@@ -24,33 +24,33 @@ pub fn carry_out(edit bench: Bench, command: Command) -> Text {
     }
   }
 
-  claim bench.source.is_on == match command {
+  claim bench.rig.source.is_on == match command {
     :output(is_on) => is_on
     :reset => false
-    else => old bench.source.is_on
+    else => old bench.rig.source.is_on
   }
 
   claim match command {
-    :skip(time) => bench.source.has_advanced(old bench.source, time)
-    else => bench.source.is_at_same_time_as(old bench.source)
+    :skip(time) => bench.rig.source.has_advanced(old bench.rig.source, time)
+    else => bench.rig.source.is_at_same_time_as(old bench.rig.source)
   }
 
   claim if succeeds {
     match command {
-      :connect(plate) => bench.has_connected(old bench, plate)
-      :disconnect(serial) => bench.has_disconnected(old bench, serial)
-      :reset => bench.meters.is_empty()
-      else => bench.has_same_row_as(old bench)
+      :connect(plate) => bench.rig.has_connected(old bench.rig, plate)
+      :disconnect(serial) => bench.rig.has_disconnected(old bench.rig, serial)
+      :reset => bench.rig.meters.is_empty()
+      else => bench.rig.has_same_row_as(old bench.rig)
     }
   }
 
-  claim bench.keeps_results_of(old bench)
+  claim bench.rig.keeps_results_of(old bench.rig)
   claim if succeeds {
     match command {
-      :run(target) => bench.has_started_run(old bench, target)
-      :skip(time) => bench.has_run_for(old bench, time)
-      :abort | :reset | :output(false) => bench.has_aborted_any_run_of(old bench)
-      else => bench.has_same_runs_as(old bench)
+      :run(target) => bench.rig.has_started_run(old bench.rig, target)
+      :skip(time) => bench.rig.has_run_for(old bench.rig, time)
+      :abort | :reset | :output(false) => bench.rig.has_aborted_any_run_of(old bench.rig)
+      else => bench.rig.has_same_runs_as(old bench.rig)
     }
   }
 
@@ -58,12 +58,12 @@ pub fn carry_out(edit bench: Bench, command: Command) -> Text {
     :connect(plate) => bench.connect(plate)
     :disconnect(serial) => bench.disconnect(serial)
     :meters => {
-      lines = bench.meters.map(meter => meter_line(meter, bench.source.delivered))
+      lines = bench.rig.meters.map(meter => meter_line(meter, bench.rig.source.delivered))
       return "OK {listing(lines)}"
     }
-    :voltage(voltage) => bench.set_load(Load { ..bench.source.load, voltage })
-    :current(current) => bench.set_load(Load { ..bench.source.load, current })
-    :phase(phase) => bench.set_load(Load { ..bench.source.load, phase })
+    :voltage(voltage) => bench.set_load(Load { ..bench.rig.source.load, voltage })
+    :current(current) => bench.set_load(Load { ..bench.rig.source.load, current })
+    :phase(phase) => bench.set_load(Load { ..bench.rig.source.load, phase })
     :output(is_on) => bench.set_output(is_on)
     :status => return status(bench)
     :skip(time) => bench.advance(time)
@@ -74,7 +74,7 @@ pub fn carry_out(edit bench: Bench, command: Command) -> Text {
     :abort => bench.abort()
     :reset => bench.reset()
     :result(number) => {
-      report = bench.report(number)
+      report = bench.rig.report(number)
       return "OK {load_fields(report.load)} {listing(report.readings.map(reading_line))}"
     }
   }
@@ -95,7 +95,7 @@ fn meter_line(meter: Meter, delivered: Energy) -> Text {
 }
 
 fn status(bench: Bench) -> Text {
-  source = bench.source
+  source = bench.rig.source
   output = if not source.is_on {
     "off"
   } else if source.is_settling() {
@@ -113,7 +113,7 @@ fn load_fields(load: Load) -> Text {
 }
 
 fn run_fields(bench: Bench) -> Text {
-  progress = bench.progress() else return "run=none"
+  progress = bench.rig.progress() else return "run=none"
   "run={progress.number} remaining={progress.time_left}"
 }
 

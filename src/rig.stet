@@ -1,4 +1,4 @@
-// The bench and its rules. A command that's refused changes nothing.
+// The source, the row and their runs, with their rules. A command that's refused changes nothing.
 import shared_state { Visitor }
 import ./history { History }
 import ./load { Load }
@@ -12,7 +12,7 @@ import ./units { Seconds }
 
 const max_meters = 256
 
-pub type Bench {
+pub type Rig {
   seed: Int,
   pub readonly meters: List<Meter> = [],
   pub readonly source: Source = Source(),
@@ -51,12 +51,12 @@ pub type Bench {
 
   claim every method { @seed == old @seed }
 
-pub fn Bench.new(seed: Int) -> Bench { Bench { seed } }
+pub fn Rig.new(seed: Int) -> Rig { Rig { seed } }
 
-pub fn Bench.visit_tables(edit self, edit visitor: Visitor) { @history.visit_tables(edit visitor) }
+pub fn Rig.visit_tables(edit self, edit visitor: Visitor) { @history.visit_tables(edit visitor) }
 
-// Clears the bench for the next test. Results are kept, since their callers may still want them.
-pub fn Bench.reset(edit self) {
+// Clears the rig for the next row. Results are kept, since their callers may still want them.
+pub fn Rig.reset(edit self) {
   claim @run is none and @meters.is_empty() and not @source.is_on
   claim @source.load == Load { voltage: 0, current: 0, phase: 0 }
 
@@ -67,7 +67,7 @@ pub fn Bench.reset(edit self) {
 
 // ## The row
 
-pub fn Bench.connect(edit self, plate: Nameplate) {
+pub fn Rig.connect(edit self, plate: Nameplate) {
   spec has_place = (old @meters).size < 256
     and every meter in old @meters { meter.plate.serial != plate.serial }
   claim succeeds == (has_place and not @source.is_on and @source.load.current <= plate.rating)
@@ -80,7 +80,7 @@ pub fn Bench.connect(edit self, plate: Nameplate) {
   @meters.push(Meter(plate, @seed, @source.load, @source.delivered))
 }
 
-pub fn Bench.disconnect(edit self, serial: Serial) {
+pub fn Rig.disconnect(edit self, serial: Serial) {
   claim succeeds == (not @source.is_on and (old @meters).any(meter => meter.plate.serial == serial))
   claim if succeeds { @has_disconnected(old self, serial) }
 
@@ -91,7 +91,7 @@ pub fn Bench.disconnect(edit self, serial: Serial) {
 
 // ## The source
 
-pub fn Bench.set_load(edit self, load: Load) {
+pub fn Rig.set_load(edit self, load: Load) {
   claim succeeds
     == (old @run is none and (old @meters).all(meter => load.current <= meter.plate.rating))
   claim if succeeds { @source.load == load } else { identical(self, old self) }
@@ -104,7 +104,7 @@ pub fn Bench.set_load(edit self, load: Load) {
 }
 
 // Turning the output off is never refused, even in the middle of a run.
-pub fn Bench.set_output(edit self, is_on: Bool) {
+pub fn Rig.set_output(edit self, is_on: Bool) {
   claim @source.is_on == is_on and @source.load == old @source.load
   claim @run == if is_on { old @run } else { none }
 
@@ -116,7 +116,7 @@ pub fn Bench.set_output(edit self, is_on: Bool) {
 
 pub data Progress { number: Int, time_left: Seconds }
 
-pub fn Bench.start_run(edit self, asked: Target?) {
+pub fn Rig.start_run(edit self, asked: Target?) {
   claim succeeds == (old @run is none and not @meters.is_empty() and @source.steady_power > 0)
   claim if succeeds { @has_started_run(old self, asked) }
   claim identical(@history, old @history)
@@ -133,13 +133,13 @@ pub fn Bench.start_run(edit self, asked: Target?) {
   @run = Run.start(@source, @meters, asked)
 }
 
-pub fn Bench.abort(edit self) {
+pub fn Rig.abort(edit self) {
   claim @run is none and @source == old @source and @meters == old @meters
 
   if @run.take() is not none { @history.record(:aborted) }
 }
 
-pub fn Bench.advance(edit self, elapsed: Seconds) {
+pub fn Rig.advance(edit self, elapsed: Seconds) {
   claim @source.has_advanced(old @source, elapsed)
 
   // A run ends exactly when its time is up, and by then each flash that it counts has come.
@@ -160,11 +160,11 @@ pub fn Bench.advance(edit self, elapsed: Seconds) {
 }
 
 // Returns none if no run is in progress.
-pub fn Bench.progress(self) -> Progress? {
+pub fn Rig.progress(self) -> Progress? {
   @run.map(run => Progress { number: @history.next_number, time_left: run.time_left })
 }
 
-pub fn Bench.report(self, number: Int) -> Report {
+pub fn Rig.report(self, number: Int) -> Report {
   claim if @history.outcome(number) is some(:finished(report)) {
     succeeds and result == report
   } else {
@@ -181,26 +181,26 @@ pub fn Bench.report(self, number: Int) -> Report {
 
 // ## For claims
 
-pub spec fn Bench.has_same_row_as(self, earlier: Bench) -> Bool {
+pub spec fn Rig.has_same_row_as(self, earlier: Rig) -> Bool {
   @meters.size == earlier.meters.size
     and every i, meter in @meters { meter.is_same_meter_as(earlier.meters[i]) }
 }
 
-pub spec fn Bench.has_connected(self, earlier: Bench, plate: Nameplate) -> Bool {
+pub spec fn Rig.has_connected(self, earlier: Rig, plate: Nameplate) -> Bool {
   any meter in @meters { meter.plate == plate and @meters == earlier.meters + [meter] }
 }
 
-pub spec fn Bench.has_disconnected(self, earlier: Bench, serial: Serial) -> Bool {
+pub spec fn Rig.has_disconnected(self, earlier: Rig, serial: Serial) -> Bool {
   any i, meter in earlier.meters {
     meter.plate.serial == serial and @meters == earlier.meters[..i] + earlier.meters[i + 1..]
   }
 }
 
-pub spec fn Bench.has_same_runs_as(self, earlier: Bench) -> Bool {
+pub spec fn Rig.has_same_runs_as(self, earlier: Rig) -> Bool {
   @run == earlier.run and @history.next_number == earlier.history.next_number
 }
 
-pub spec fn Bench.has_started_run(self, earlier: Bench, asked: Target?) -> Bool {
+pub spec fn Rig.has_started_run(self, earlier: Rig, asked: Target?) -> Bool {
   earlier.run is none
     and @history.next_number == earlier.history.next_number
     and @run is some(run)
@@ -208,7 +208,7 @@ pub spec fn Bench.has_started_run(self, earlier: Bench, asked: Target?) -> Bool 
 }
 
 // A run's report is held until its time is up, and is then kept under its number.
-pub spec fn Bench.has_run_for(self, earlier: Bench, elapsed: Seconds) -> Bool {
+pub spec fn Rig.has_run_for(self, earlier: Rig, elapsed: Seconds) -> Bool {
   match earlier.run {
     none => @has_same_runs_as(earlier)
     some(run) if elapsed >= run.time_left =>
@@ -218,11 +218,11 @@ pub spec fn Bench.has_run_for(self, earlier: Bench, elapsed: Seconds) -> Bool {
   }
 }
 
-pub spec fn Bench.has_aborted_any_run_of(self, earlier: Bench) -> Bool {
+pub spec fn Rig.has_aborted_any_run_of(self, earlier: Rig) -> Bool {
   if earlier.run is none { return @has_same_runs_as(earlier) }
   @run is none and @history.has_added(earlier.history, :aborted)
 }
 
-pub spec fn Bench.keeps_results_of(self, earlier: Bench) -> Bool {
+pub spec fn Rig.keeps_results_of(self, earlier: Rig) -> Bool {
   @history.agrees_with(earlier.history)
 }

@@ -1,4 +1,4 @@
-// One test of the whole row, at one load.
+// One measurement of the whole row, at one load.
 import ./load { Load }
 import ./meter { Meter }
 import ./timing { Target }

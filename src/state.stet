@@ -2,7 +2,7 @@
 // the bench stays as it was and the other connections carry on.
 import shared_state { SharedState, Visitor }
 import server/config
-import ./rig { Bench }
+import ./bench { Bench }
 import ./clock { BenchClock, Speed }
 import ./commands
 import ./protocol { Command }
