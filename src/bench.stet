@@ -4,7 +4,7 @@ import shared_state { Visitor }
 import ./load { Load }
 import ./nameplate { Nameplate, Serial }
 import ./rig { Rig }
-import ./timing { Target }
+import ./timing { Target, Terms }
 import ./units { Seconds }
 
 pub type Bench { pub readonly rig: Rig }
@@ -22,7 +22,7 @@ pub fn Bench.set_load(edit self, load: Load) { @rig.set_load(load) }
 
 pub fn Bench.set_output(edit self, is_on: Bool) { @rig.set_output(is_on) }
 
-pub fn Bench.start_run(edit self, asked: Target?) { @rig.start_run(asked) }
+pub fn Bench.start_run(edit self, asked: Target?) { @rig.start_run(Terms.by_hand(asked)) }
 
 pub fn Bench.abort(edit self) { @rig.abort() }
 

@@ -2,9 +2,11 @@
 import ./bench { Bench }
 import ./load { Load }
 import ./meter { Meter }
+import ./nameplate { Factor }
 import ./protocol { Command }
 import ./reading { Reading }
 import ./reference
+import ./timing { Terms }
 import ./units { Energy }
 
 // Returns the reply, without its last newline.
@@ -47,7 +49,7 @@ pub fn carry_out(edit bench: Bench, command: Command) -> Text {
   claim bench.rig.keeps_results_of(old bench.rig)
   claim if succeeds {
     match command {
-      :run(target) => bench.rig.has_started_run(old bench.rig, target)
+      :run(target) => bench.rig.has_started_run(old bench.rig, Terms.by_hand(target))
       :skip(time) => bench.rig.has_run_for(old bench.rig, time)
       :abort | :reset | :output(false) => bench.rig.has_aborted_any_run_of(old bench.rig)
       else => bench.rig.has_same_runs_as(old bench.rig)
@@ -75,7 +77,8 @@ pub fn carry_out(edit bench: Bench, command: Command) -> Text {
     :reset => bench.reset()
     :result(number) => {
       report = bench.rig.report(number)
-      return "OK {load_fields(report.load)} {listing(report.readings.map(reading_line))}"
+      lines = report.readings.map(reading => reading_line(reading, report.factor))
+      return "OK {load_fields(report.load)} {listing(lines)}"
     }
   }
 
@@ -117,8 +120,8 @@ fn run_fields(bench: Bench) -> Text {
   "run={progress.number} remaining={progress.time_left}"
 }
 
-fn reading_line(reading: Reading) -> Text {
+fn reading_line(reading: Reading, factor: Factor) -> Text {
   "serial={reading.plate.serial} flashes={reading.train.intervals} counts={reading.counts}"
-    + " error={reading.error} uncertainty={reading.uncertainty} limit={reading.plate.limit}"
-    + " verdict={reading.verdict().name}"
+    + " error={reading.error} uncertainty={reading.uncertainty}"
+    + " limit={reading.plate.limit_at(factor)} verdict={reading.verdict(factor).name}"
 }

@@ -1,16 +1,27 @@
 // What's printed on a meter, which is all that the bench knows of it before a run.
-import ./units { Amps, kilowatt_hour, Percent }
+import ./units { Amps, kilowatt_hour, Percent, Thousandths }
 
 pub type Serial = Text where is_serial(it)
 pub type MeterConstant = Int where 1 <= it <= 100_000
 pub type Rating = Amps where it > 0
 pub type Limit = Percent where 0.01 <= it <= 10
 
+// A test's point multiplies every meter's limit by its factor. Other runs have a factor of 1.
+pub type Factor = Thousandths where 0.5 <= it <= 5
+pub type ScaledLimit = Percent where 0.005 <= it <= 50
+
 pub data Nameplate {
   serial: Serial,
   constant: MeterConstant,  // The flashes that it should give for each kWh.
   rating: Rating,           // The most current that it can take.
   limit: Limit,             // How far it may be off, either way.
+}
+
+pub fn Nameplate.limit_at(self, factor: Factor) -> ScaledLimit {
+  // It's the exact product, rounded down.
+  claim result.units * 1000 <= @limit.units * factor.units < (result.units + 1) * 1000
+
+  Percent.units(@limit.units * factor.units / 1000)
 }
 
 // A meter's spacing is the energy between its flashes. The bench relies on that being within a

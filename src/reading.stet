@@ -1,7 +1,7 @@
 // Works out a meter's error from its flashes and the reference's counts, and judges it.
 import ./load { Load }
 import ./meter { FlashTrain, Meter }
-import ./nameplate { Nameplate }
+import ./nameplate { Factor, Nameplate }
 import ./reference { count_at, counts_per_kwh, energy_per_count }
 import ./units { kilowatt_hour, million, Percent, Window }
 
@@ -25,7 +25,7 @@ pub fn measure(meter: Meter, window: Window) -> Reading {
   claim result.covers_error_of(meter)
 
   // A bad meter never passes, and a good one never fails.
-  claim deserves(meter, result.verdict())
+  claim every factor: Factor { deserves(meter, factor, result.verdict(factor)) }
 
   // The count takes up nearly all of the window, and the uncertainty isn't padded.
   claim if meter.is_turning_by(window.after) {
@@ -78,14 +78,14 @@ fn compare_with_reference(plate: Nameplate, train: FlashTrain) -> Reading {
 
 pub type Verdict = pass | fail | unsure
 
-pub fn Reading.verdict(self) -> Verdict {
-  claim (result is :pass)
-    == (-@plate.limit < @error - @uncertainty and @error + @uncertainty < @plate.limit)
-  claim (result is :fail)
-    == (@error + @uncertainty <= -@plate.limit or @plate.limit <= @error - @uncertainty)
+pub fn Reading.verdict(self, factor: Factor) -> Verdict {
+  spec bound = @plate.limit_at(factor)
+  claim (result is :pass) == (-bound < @error - @uncertainty and @error + @uncertainty < bound)
+  claim (result is :fail) == (@error + @uncertainty <= -bound or bound <= @error - @uncertainty)
 
-  if @error.abs() + @uncertainty < @plate.limit { return :pass }
-  if @error.abs() - @uncertainty >= @plate.limit { :fail } else { :unsure }
+  limit = @plate.limit_at(factor)
+  if @error.abs() + @uncertainty < limit { return :pass }
+  if @error.abs() - @uncertainty >= limit { :fail } else { :unsure }
 }
 
 // ## Proofs
@@ -119,8 +119,8 @@ pub proof fn reading_is_true(reading: Reading, meter: Meter, load: Load) {
   claim reading.is_true_of(meter, load)
 }
 
-spec fn deserves(meter: Meter, verdict: Verdict) -> Bool {
-  limit = meter.plate.limit.units
+spec fn deserves(meter: Meter, factor: Factor, verdict: Verdict) -> Bool {
+  limit = meter.plate.limit_at(factor).units
   match verdict {
     :pass => meter.is_error_above(-limit) and meter.is_error_below(limit)
     :fail => meter.is_error_below(-limit) or meter.is_error_above(limit)

@@ -14,9 +14,9 @@ test "errors and uncertainties match ones worked out by hand" {
   }
 }
 
-fn verdict_for(error: Percent) -> Verdict {
+fn verdict_for(error: Percent, factor: Factor = 1) -> Verdict {
   train = FlashTrain { first: 0, last: 1000 * energy_per_count, intervals: 1 }
-  Reading { plate, train, counts: 1000, error, uncertainty: 0.1 }.verdict()
+  Reading { plate, train, counts: 1000, error, uncertainty: 0.1 }.verdict(factor)
 }
 
 test "a meter whose uncertainty reaches the limit doesn't pass, on either side" {
@@ -29,4 +29,10 @@ test "a meter whose uncertainty reaches the limit doesn't pass, on either side" 
     (1.1, :fail),
   ]
   for (error, verdict) in cases { expect verdict_for(error * sign) == verdict }
+}
+
+test "a factor moves the limit that a reading is judged by" {
+  expect verdict_for(1.3999, 1.5) == :pass
+  expect verdict_for(1.4, 1.5) == :unsure
+  expect verdict_for(-0.6, 0.5) == :fail
 }

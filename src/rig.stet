@@ -4,10 +4,10 @@ import ./history { History }
 import ./load { Load }
 import ./meter { Meter }
 import ./nameplate { Nameplate, Serial }
-import ./timing { Target }
 import ./refusal { Refusal }
 import ./run { is_sound, Report, Run }
 import ./source { Source }
+import ./timing { Terms }
 import ./units { Seconds }
 
 const max_meters = 256
@@ -116,9 +116,9 @@ pub fn Rig.set_output(edit self, is_on: Bool) {
 
 pub data Progress { number: Int, time_left: Seconds }
 
-pub fn Rig.start_run(edit self, asked: Target?) {
+pub fn Rig.start_run(edit self, terms: Terms) {
   claim succeeds == (old @run is none and not @meters.is_empty() and @source.steady_power > 0)
-  claim if succeeds { @has_started_run(old self, asked) }
+  claim if succeeds { @has_started_run(old self, terms) }
   claim identical(@history, old @history)
   claim if fails { identical(self, old self) }
 
@@ -130,7 +130,7 @@ pub fn Rig.start_run(edit self, asked: Target?) {
   if @run is not none { fail Refusal.busy }
   if @meters.is_empty() { fail Refusal.row_empty }
   if @source.steady_power == 0 { fail Refusal.no_power }
-  @run = Run.start(@source, @meters, asked)
+  @run = Run.start(@source, @meters, terms)
 }
 
 pub fn Rig.abort(edit self) {
@@ -200,11 +200,12 @@ pub spec fn Rig.has_same_runs_as(self, earlier: Rig) -> Bool {
   @run == earlier.run and @history.next_number == earlier.history.next_number
 }
 
-pub spec fn Rig.has_started_run(self, earlier: Rig, asked: Target?) -> Bool {
+pub spec fn Rig.has_started_run(self, earlier: Rig, terms: Terms) -> Bool {
   earlier.run is none
     and @history.next_number == earlier.history.next_number
     and @run is some(run)
-    and is_sound(run.report.readings, @meters, asked)
+    and run.report.factor == terms.factor
+    and is_sound(run.report.readings, @meters, terms)
 }
 
 // A run's report is held until its time is up, and is then kept under its number.

@@ -1,49 +1,51 @@
 // One measurement of the whole row, at one load.
 import ./load { Load }
 import ./meter { Meter }
-import ./timing { Target }
+import ./nameplate { Factor }
 import ./reading { measure, Reading, reading_is_true }
 import ./source { Source }
+import ./timing { Terms }
 import ./units { Seconds, Window }
 
-pub data Report { load: Load, readings: List<Reading> }
+pub data Report { load: Load, factor: Factor, readings: List<Reading> }
 
 // Nothing that affects the flashes can change during a run without aborting it. So the report is
 // worked out at the start, and held back until the time is up.
 pub data Run { report: Report, time_left: Seconds }
 
-pub fn Run.start(source: Source, meters: [Meter], asked: Target?) -> Run {
+pub fn Run.start(source: Source, meters: [Meter], terms: Terms) -> Run {
   require source.steady_power > 0
   proved require every meter in meters { meter.is_turning_by(source.delivered) }
   proved require every meter in meters { meter.is_driven_at(source.load) }
   claim result.keeps_step_with(source)
-  claim result.report.is_true_of(meters)
-  claim is_sound(result.report.readings, meters, asked)
+  claim result.report.is_true_of(meters) and result.report.factor == terms.factor
+  claim is_sound(result.report.readings, meters, terms)
   claim every reading in result.report.readings { reading.train.first > source.delivered }
 
-  duration = timing.duration(meters, asked, source.steady_power)
-  readings = measure_row(meters, source.steady_window(duration), proof_only(asked))
+  duration = timing.duration(meters, terms, source.steady_power)
+  readings = measure_row(meters, source.steady_window(duration), proof_only(terms))
   prove every i, meter in meters { readings[i].is_true_of(meter, source.load) } by {
     reading_is_true(readings[i], meter, source.load)
   }
 
-  Run { report: Report { load: source.load, readings }, time_left: source.settling_left + duration }
+  report = Report { load: source.load, factor: terms.factor, readings }
+  Run { report, time_left: source.settling_left + duration }
 }
 
-fn measure_row(meters: [Meter], window: Window, asked: ProofOnly<Target?>) -> List<Reading> {
+fn measure_row(meters: [Meter], window: Window, terms: ProofOnly<Terms>) -> List<Reading> {
   proved require every meter in meters {
     meter.is_turning_by(window.after)
       and window.until - window.after
-        >= timing.energy_needed(meter.plate, timing.target_for(meter.plate, asked))
+        >= timing.energy_needed(meter.plate, timing.target_for(meter.plate, terms))
   }
 
-  claim is_sound(result, meters, asked)
+  claim is_sound(result, meters, terms)
   claim every reading in result {
     window.after < reading.train.first and reading.train.last <= window.until
   }
 
   meters.map(meter => {
-    proof timing.energy_is_enough(meter, window, timing.target_for(meter.plate, asked))
+    proof timing.energy_is_enough(meter, window, timing.target_for(meter.plate, terms))
     measure(meter, window)
   })
 }
@@ -59,12 +61,12 @@ pub spec fn Run.keeps_step_with(self, source: Source) -> Bool {
 }
 
 // Each meter has a reading, which is counted from its flashes, true to it and as sure as was asked.
-pub spec fn is_sound(readings: [Reading], meters: [Meter], asked: Target?) -> Bool {
+pub spec fn is_sound(readings: [Reading], meters: [Meter], terms: Terms) -> Bool {
   readings.size == meters.size and every i, meter in meters {
     readings[i].plate == meter.plate
       and readings[i].is_counted_from(meter)
       and readings[i].covers_error_of(meter)
-      and readings[i].uncertainty <= timing.target_for(meter.plate, asked)
+      and readings[i].uncertainty <= timing.target_for(meter.plate, terms)
   }
 }
 
@@ -78,8 +80,9 @@ pub spec fn Report.is_true_of(self, meters: [Meter]) -> Bool {
 pub proof fn verdicts_are_deserved(report: Report, meters: [Meter], place: Size) {
   require report.is_true_of(meters), place < meters.size
 
-  spec is_good = meters[place].hidden_error(report.load).abs() < meters[place].plate.limit.units
-  claim if report.readings[place].verdict() returns verdict {
+  spec limit = meters[place].plate.limit_at(report.factor)
+  spec is_good = meters[place].hidden_error(report.load).abs() < limit.units
+  claim if report.readings[place].verdict(report.factor) returns verdict {
     if is_good { verdict is not :fail } else { verdict is not :pass }
   }
 }
