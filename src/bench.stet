@@ -3,11 +3,15 @@
 import shared_state { Visitor }
 import ./load { Load }
 import ./nameplate { Nameplate, Serial }
+import ./point { Point }
+import ./refusal { Refusal }
 import ./rig { Rig }
 import ./timing { Target, Terms }
 import ./units { Seconds }
 
-pub type Bench { pub readonly rig: Rig }
+const max_points = 32
+
+pub type Bench { pub readonly rig: Rig, pub readonly plan: List<Point> = [] }
 
 pub fn Bench.new(seed: Int) -> Bench { Bench { rig: Rig(seed) } }
 
@@ -26,6 +30,20 @@ pub fn Bench.start_run(edit self, asked: Target?) { @rig.start_run(Terms.by_hand
 
 pub fn Bench.abort(edit self) { @rig.abort() }
 
-pub fn Bench.reset(edit self) { @rig.reset() }
+pub fn Bench.reset(edit self) {
+  @rig.reset()
+  @plan.clear()
+}
 
 pub fn Bench.advance(edit self, elapsed: Seconds) { @rig.advance(elapsed) }
+
+// ## The plan
+
+pub fn Bench.add_point(edit self, point: Point) {
+  if @plan.size >= max_points { fail Refusal.plan_full }
+  if point.load.power() == 0 { fail Refusal.no_power }
+  if not @rig.can_take(point.load) { fail Refusal.overcurrent }
+  @plan.push(point)
+}
+
+pub fn Bench.clear_plan(edit self) { @plan.clear() }

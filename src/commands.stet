@@ -3,6 +3,7 @@ import ./bench { Bench }
 import ./load { Load }
 import ./meter { Meter }
 import ./nameplate { Factor }
+import ./point { Point }
 import ./protocol { Command }
 import ./reading { Reading }
 import ./reference
@@ -80,6 +81,15 @@ pub fn carry_out(edit bench: Bench, command: Command) -> Text {
       lines = report.readings.map(reading => reading_line(reading, report.factor))
       return "OK {load_fields(report.load)} {listing(lines)}"
     }
+    :point(point) => {
+      bench.add_point(point)
+      return "OK point={bench.plan.size}"
+    }
+    :plan => {
+      lines = List.filled_by(bench.plan.size, i => point_line(i + 1, bench.plan[i]))
+      return "OK {listing(lines)}"
+    }
+    :clear_plan => bench.clear_plan()
   }
 
   "OK"
@@ -124,4 +134,8 @@ fn reading_line(reading: Reading, factor: Factor) -> Text {
   "serial={reading.plate.serial} flashes={reading.train.intervals} counts={reading.counts}"
     + " error={reading.error} uncertainty={reading.uncertainty}"
     + " limit={reading.plate.limit_at(factor)} verdict={reading.verdict(factor).name}"
+}
+
+fn point_line(number: Int, point: Point) -> Text {
+  "point={number} {load_fields(point.load)} factor={point.factor}"
 }

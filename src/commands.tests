@@ -1,6 +1,6 @@
 import ./nameplate { Nameplate }
-import ./timing { Target }
 import ./protocol
+import ./timing { Target }
 import ./units { kilowatt_hour, Percent, Thousandths }
 
 const seed = 1
@@ -249,6 +249,43 @@ test "a run reaches its target after any commands" (
     expect reading.uncertainty <= target
     expect reading.error.abs() <= reading.plate.limit * 2 + reading.uncertainty
   }
+}
+
+// ## The plan
+
+fn planned_bench() -> Bench {
+  var bench = Bench(7)
+  _ = bench.send("CONNECT B 1000 60 1\nCONNECT D 1000 60 1\nCONNECT F 1000 60 1")
+  _ = bench.send("POINT 230 5 0\nPOINT 230 0.25 0 1.5\nPOINT 230 5 60")
+  bench
+}
+
+test "points are listed in order, until the plan is cleared" {
+  var bench = planned_bench()
+  expect bench.send("ABORT\nOUTPUT OFF\nDISCONNECT B\nPLAN") == """
+    OK lines=3
+    point=1 voltage=230.000 current=5.000 phase=0.000 factor=1.000
+    point=2 voltage=230.000 current=0.250 phase=0.000 factor=1.500
+    point=3 voltage=230.000 current=5.000 phase=60.000 factor=1.000
+    """
+  expect bench.send("{each("PLAN CLEAR", "RESET")}\nPLAN") == "OK lines=0"
+}
+
+test "a point needs a place, some power and a current that the row can take, in that order" {
+  var bench = Bench(7)
+  expect bench.send("POINT 230 20 0") == "OK point=1"
+  expect bench.send("CONNECT W 1000 10 1") == "OK"
+  expect bench.send("POINT 230 10.001 0") fails :overcurrent
+  expect bench.send("POINT {each("230 5 90", "230 20 -270", "0 20 0", "230 0 0")}") fails :no_power
+  expect bench.send("plan clear") == "OK"
+  for i in 1..=32 { expect bench.send("POINT 230 10 0") == "OK point={i}" }
+  expect bench.send(each("POINT 230 10 0", "POINT 230 20 90")) fails :plan_full
+}
+
+test "the plan can be changed during a caller's own run" {
+  var bench = running_bench()
+  before = bench.send("STATUS")
+  expect bench.send("POINT 230 5 0\nPLAN CLEAR\nSTATUS") == before
 }
 
 // ## A technician who counts by eye

@@ -1,7 +1,9 @@
 // Parses a line into a command. Each number's range is checked here, where it comes in.
-import ./nameplate { Limit, MeterConstant, Nameplate, Rating, Serial }
-import ./timing { Target }
+import ./load { Load }
+import ./nameplate { Factor, Limit, MeterConstant, Nameplate, Rating, Serial }
+import ./point { Point }
 import ./refusal { Refusal }
+import ./timing { Target }
 import ./units { Amps, Degrees, Percent, Seconds, Thousandths, Volts }
 
 // With this bound, no caller could send enough commands to overflow the source's total.
@@ -21,6 +23,9 @@ pub type Command =
   | abort
   | result(number: Int)
   | reset
+  | point(Point)
+  | plan
+  | clear_plan
 
 type Verb =
   | connect
@@ -36,6 +41,8 @@ type Verb =
   | abort
   | result
   | reset
+  | point
+  | plan
 
 pub fn parse(line: Str) -> Command fails Refusal {
   words = line.words().list()
@@ -50,9 +57,9 @@ pub fn parse(line: Str) -> Command fails Refusal {
     })
     (:disconnect, [serial]) => :disconnect(Serial.of(serial) else fail Refusal.value)
     (:meters, []) => :meters
-    (:voltage, [volts]) => :voltage(Volts.of(parse_thousandths(volts)) else fail Refusal.value)
-    (:current, [amps]) => :current(Amps.of(parse_thousandths(amps)) else fail Refusal.value)
-    (:phase, [angle]) => :phase(Degrees.of(parse_thousandths(angle)) else fail Refusal.value)
+    (:voltage, [volts]) => :voltage(parse_volts(volts))
+    (:current, [amps]) => :current(parse_amps(amps))
+    (:phase, [angle]) => :phase(parse_degrees(angle))
     (:output, [position]) => :output(parse_switch(position))
     (:status, []) => :status
     (:skip, [seconds]) => :skip(Skip.of(parse_thousandths(seconds)) else fail Refusal.value)
@@ -61,6 +68,13 @@ pub fn parse(line: Str) -> Command fails Refusal {
     (:abort, []) => :abort
     (:result, [number]) => :result(parse_whole(number))
     (:reset, []) => :reset
+    (:point, [volts, amps, angle]) => :point(Point { load: parse_load(volts, amps, angle) })
+    (:point, [volts, amps, angle, factor]) => :point(Point {
+      load: parse_load(volts, amps, angle),
+      factor: Factor.of(parse_thousandths(factor)) else fail Refusal.value,
+    })
+    (:plan, []) => :plan
+    (:plan, [word]) => if word.lower_ascii() == "clear" { :clear_plan } else { fail Refusal.value }
     else => fail Refusal.arguments
   }
 }
@@ -70,6 +84,18 @@ fn parse_whole(word: Str) -> Int { word.parse_digits(10) else fail Refusal.value
 fn parse_thousandths(word: Str) -> Thousandths { Thousandths.read(word) else fail Refusal.value }
 
 fn parse_percent(word: Str) -> Percent { Percent.read(word) else fail Refusal.value }
+
+fn parse_volts(word: Str) -> Volts { Volts.of(parse_thousandths(word)) else fail Refusal.value }
+
+fn parse_amps(word: Str) -> Amps { Amps.of(parse_thousandths(word)) else fail Refusal.value }
+
+fn parse_degrees(word: Str) -> Degrees {
+  Degrees.of(parse_thousandths(word)) else fail Refusal.value
+}
+
+fn parse_load(volts: Str, amps: Str, angle: Str) -> Load {
+  Load { voltage: parse_volts(volts), current: parse_amps(amps), phase: parse_degrees(angle) }
+}
 
 fn parse_switch(word: Str) -> Bool {
   match word.lower_ascii() {

@@ -55,6 +55,26 @@ test "a run's target is refused beyond its range" {
   expect parse("RUN {each("0", "0.0001", "-1", "10.0001")}") fails :value
 }
 
+test "a point is accepted at the ends of its ranges, and its factor is 1 by default" {
+  lowest = Load { voltage: 0, current: 0, phase: -360 }
+  highest = Load { voltage: 1000, current: 1000, phase: 360 }
+  expect parse("POINT 0 0 -360 0.5") == :point(Point { load: lowest, factor: 0.5 })
+  expect parse("POINT 1000 1000 360 5") == :point(Point { load: highest, factor: 5 })
+  expect parse("POINT 1000 1000 360") == :point(Point { load: highest, factor: 1 })
+}
+
+test "a point is refused beyond its ranges" {
+  expect parse("POINT {each("1000.001 5 0", "230 -1 0", "230 5 360.001")}") fails :value
+  expect parse("POINT 230 5 0 {each("0.499", "5.001", "1.0001", "x")}") fails :value
+  expect parse(each("POINT 230 5", "POINT 230 5 0 1 1")) fails :arguments
+}
+
+test "only the word CLEAR clears the plan" {
+  expect parse(each("PLAN CLEAR", "plan clear", "PLAN Clear")) == :clear_plan
+  expect parse("PLAN all") fails :value
+  expect parse("PLAN CLEAR 1") fails :arguments
+}
+
 test "no arguments make the parser panic" (verb: Verb, arguments: List<Text>) {
   _ = parse("{verb.name} {arguments.join(" ")}") catch refusal {
     expect refusal is :arguments | :value

@@ -16,6 +16,7 @@ pub table Refusal | explanation: Str {
   no_run          | "there is no such run, or it's too old"
   running         | "that run hasn't finished"
   aborted         | "that run was aborted"
+  plan_full       | "the plan has no room for another point"
 }
 
 pub fn Refusal.reply(self) -> Text { "ERR {@name} {@explanation}" }

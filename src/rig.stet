@@ -91,6 +91,10 @@ pub fn Rig.disconnect(edit self, serial: Serial) {
 
 // ## The source
 
+pub fn Rig.can_take(self, load: Load) -> Bool {
+  @meters.all(meter => load.current <= meter.plate.rating)
+}
+
 pub fn Rig.set_load(edit self, load: Load) {
   claim succeeds
     == (old @run is none and (old @meters).all(meter => load.current <= meter.plate.rating))
@@ -98,7 +102,7 @@ pub fn Rig.set_load(edit self, load: Load) {
   claim @source.is_on == old @source.is_on
 
   if @run is not none { fail Refusal.busy }
-  if @meters.any(meter => load.current > meter.plate.rating) { fail Refusal.overcurrent }
+  if not @can_take(load) { fail Refusal.overcurrent }
   @source.set(load, @source.is_on)
   for edit meter in @meters { meter.change_load(load, @source.delivered) }
 }
