@@ -11,13 +11,14 @@ import ./timing { Terms }
 import ./units { Seconds }
 
 const max_meters = 256
+const runs_kept = 1000
 
 pub type Rig {
   seed: Int,
   pub readonly meters: List<Meter> = [],
   pub readonly source: Source = Source(),
   run: Run? = none,
-  history: History = History(),
+  history: History<Report> = History(runs_kept),
 }
   // The current is never above the rating of any meter that's connected.
   claim every meter in @meters { @source.load.current <= meter.plate.rating }
@@ -42,6 +43,8 @@ pub type Rig {
   claim every meter in @meters { meter.is_turning_by(@source.delivered) }
 
   claim every method except [connect, disconnect, reset] { @has_same_row_as(old self) }
+
+  claim @history.capacity == 1000
 
   // Nothing rewrites a result, and only time can finish a run or bring its end nearer.
   claim every method { @keeps_results_of(old self) }
