@@ -15,26 +15,33 @@ pub fn carry_out(edit bench: Bench, command: Command) -> Text {
   // A command that's refused changes nothing.
   claim if fails { identical(bench, old bench) }
 
+  // A test sets the source and starts runs by itself. Bench.start_test and Bench.advance say how.
+  spec was_testing = (old bench).is_testing()
+  spec moves_test = command is :test or (was_testing and command is :skip(_))
+  spec aborts_test = was_testing and command is :abort | :reset | :output(false)
+
   // Each command changes only what it's for.
   spec was = old bench.rig.source.load
-  claim if succeeds {
+  claim if succeeds and not moves_test {
     bench.rig.source.load == match command {
       :voltage(voltage) => Load { ..was, voltage }
       :current(current) => Load { ..was, current }
       :phase(phase) => Load { ..was, phase }
       :reset => Load {}
-      else => was
+      else => if aborts_test { Load {} } else { was }
     }
   }
 
-  claim bench.rig.source.is_on == match command {
-    :output(is_on) => is_on
-    :reset => false
-    else => old bench.rig.source.is_on
+  claim if not moves_test {
+    bench.rig.source.is_on == match command {
+      :output(is_on) => is_on
+      :reset => false
+      else => old bench.rig.source.is_on and not aborts_test
+    }
   }
 
   claim match command {
-    :skip(time) => bench.rig.source.has_advanced(old bench.rig.source, time)
+    :skip(time) => was_testing or bench.rig.source.has_advanced(old bench.rig.source, time)
     else => bench.rig.source.is_at_same_time_as(old bench.rig.source)
   }
 
@@ -48,7 +55,7 @@ pub fn carry_out(edit bench: Bench, command: Command) -> Text {
   }
 
   claim bench.rig.keeps_results_of(old bench.rig)
-  claim if succeeds {
+  claim if succeeds and not moves_test {
     match command {
       :run(target) => bench.rig.has_started_run(old bench.rig, Terms.by_hand(target))
       :skip(time) => bench.rig.has_run_for(old bench.rig, time)
@@ -90,6 +97,10 @@ pub fn carry_out(edit bench: Bench, command: Command) -> Text {
       return "OK {listing(lines)}"
     }
     :clear_plan => bench.clear_plan()
+    :test => {
+      number = bench.start_test()
+      return "OK test={number} points={bench.plan.size}"
+    }
   }
 
   "OK"
@@ -118,7 +129,7 @@ fn status(bench: Bench) -> Text {
   }
 
   "OK output={output} {load_fields(source.load)} power={source.power()}"
-    + " reference={reference.count_at(source.delivered)} {run_fields(bench)}"
+    + " reference={reference.count_at(source.delivered)} {run_fields(bench)}{test_fields(bench)}"
 }
 
 fn load_fields(load: Load) -> Text {
@@ -128,6 +139,11 @@ fn load_fields(load: Load) -> Text {
 fn run_fields(bench: Bench) -> Text {
   progress = bench.rig.progress() else return "run=none"
   "run={progress.number} remaining={progress.time_left}"
+}
+
+fn test_fields(bench: Bench) -> Text {
+  progress = bench.test_progress() else return ""
+  " test={progress.number} point={progress.point}"
 }
 
 fn reading_line(reading: Reading, factor: Factor) -> Text {

@@ -288,6 +288,74 @@ test "the plan can be changed during a caller's own run" {
   expect bench.send("POINT 230 5 0\nPLAN CLEAR\nSTATUS") == before
 }
 
+// ## Tests
+
+const switched_off = "OK output=off voltage=0.000 current=0.000 phase=0.000 power=0.000000"
+
+test "a test runs each point against its own limits, and then switches off" {
+  var bench = planned_bench()
+  expect bench.send("TEST") == "OK test=1 points=3"
+  expect bench.send("SKIP 1000\nSTATUS") == "{switched_off} reference=28379 run=none"
+  expect bench.send("RESULT 3").lines()[3]
+    == "serial=F flashes=3 counts=2965 error=1.1804 uncertainty=0.0343 limit=1.5000 verdict=pass"
+  expect bench.send("METERS").count(" limit=1.0000 ") == 3
+  expect bench.send("TEST") == "OK test=2 points=3"
+}
+
+test "each of a test's runs starts as the one before ends" {
+  var bench = planned_bench()
+  expect bench.send("TEST\nSTATUS").ends_with(" run=1 remaining=14.219 test=1 point=1")
+  expect bench.send("SKIP 14.219\nSTATUS").ends_with(" run=2 remaining=52.100 test=1 point=1")
+  expect field(bench.send("STATUS"), "output") == "steady"
+  expect bench.send("SKIP 52.1\nSTATUS")
+    == "OK output=settling voltage=230.000 current=0.250 phase=0.000 power=28.750000"
+      + " reference=20865 run=3 remaining=217.061 test=1 point=2"
+  expect bench.send("SKIP 243.497\nSTATUS").ends_with(" run=4 remaining=0.001 test=1 point=3")
+  expect bench.send("SKIP 0.001\nSTATUS") == "{switched_off} reference=28379 run=none"
+}
+
+test "a point at the load that the source is already giving doesn't settle again" {
+  var bench = running_bench()
+  expect bench.send("SKIP 6\nPOINT 240 15 0\nPOINT 240 15 0\nTEST\nSTATUS")
+    .ends_with(" run=2 remaining=3.903 test=1 point=1")
+  expect bench.send("SKIP 3.903\nSTATUS").ends_with(" run=3 remaining=3.903 test=1 point=2")
+}
+
+test "a test needs a free rig, a row, a plan and meters that can take it, in that order" {
+  var bench = Bench(7)
+  expect bench.send("TEST") fails :row_empty
+  expect bench.send("POINT 230 5 0\nPOINT 230 20 0\nCONNECT W 1000 10 1\nTEST") fails :overcurrent
+  expect bench.send("STATUS") == "{switched_off} reference=0 run=none"
+  expect bench.send("VOLTAGE 230\nCURRENT 5\nOUTPUT ON\nRUN").starts_with("OK ")
+  expect bench.send("TEST") fails :busy
+  expect bench.send("plan clear") == "OK"
+  expect bench.send("TEST") fails :busy
+  expect bench.send("ABORT\nTEST") fails :plan_empty
+}
+
+test "the load, the plan and the row are locked during a test" {
+  var bench = planned_bench()
+  before = bench.send("TEST\nSKIP {each("0", "14.219", "70")}\nSTATUS")
+  for line in [
+    "VOLTAGE 1", "CURRENT 1", "PHASE 1", "RUN", "TEST", "POINT 230 1 0", "POINT 0 99 0",
+    "PLAN CLEAR",
+  ] {
+    expect bench.send(line) fails :busy
+  }
+
+  for line in ["CONNECT A 1000 60 1", "DISCONNECT B"] { expect bench.send(line) fails :live }
+  expect bench.send("OUTPUT ON\nPLAN\nSTATUS") == before
+}
+
+test "a test that's cut short switches off, and keeps its finished runs" {
+  var bench = planned_bench()
+  stop = each("ABORT", "OUTPUT OFF", "RESET")
+  expect bench.send("TEST\nSKIP 70\n{stop}\nSTATUS") == "{switched_off} reference=20908 run=none"
+  expect bench.send("RESULT 3") fails :aborted
+  expect field(bench.send("RESULT 2"), "lines") == "3"
+  if stop != "RESET" { expect bench.send("TEST") == "OK test=2 points=3" }
+}
+
 // ## A technician who counts by eye
 
 data Glance { flashes: Int, reference: Int, is_settling: Bool, is_running: Bool }

@@ -26,6 +26,7 @@ pub type Command =
   | point(Point)
   | plan
   | clear_plan
+  | test
 
 type Verb =
   | connect
@@ -43,6 +44,7 @@ type Verb =
   | reset
   | point
   | plan
+  | test
 
 pub fn parse(line: Str) -> Command fails Refusal {
   words = line.words().list()
@@ -75,6 +77,7 @@ pub fn parse(line: Str) -> Command fails Refusal {
     })
     (:plan, []) => :plan
     (:plan, [word]) => if word.lower_ascii() == "clear" { :clear_plan } else { fail Refusal.value }
+    (:test, []) => :test
     else => fail Refusal.arguments
   }
 }

@@ -17,6 +17,7 @@ pub table Refusal | explanation: Str {
   running         | "that run hasn't finished"
   aborted         | "that run was aborted"
   plan_full       | "the plan has no room for another point"
+  plan_empty      | "the plan has no points"
 }
 
 pub fn Refusal.reply(self) -> Text { "ERR {@name} {@explanation}" }
