@@ -100,6 +100,15 @@ pub fn Bench.advance(edit self, elapsed: Seconds) {
   @rig.advance(left)
 }
 
+pub fn Bench.test_report(self, number: Int) -> TestReport {
+  if @test_progress()?.number == number { fail Refusal.test_running }
+  match @history.outcome(number) {
+    some(:finished(report)) => report
+    some(:aborted) => fail Refusal.test_aborted
+    none => fail Refusal.no_test
+  }
+}
+
 fn Bench.start_next_run(edit self, take sequence: Sequence) {
   point = @plan[sequence.points_done()]
   @rig.set_load(point.load)

@@ -2,11 +2,13 @@
 import ./bench { Bench }
 import ./load { Load }
 import ./meter { Meter }
-import ./nameplate { Factor }
+import ./nameplate { Factor, Serial }
 import ./point { Point }
 import ./protocol { Command }
 import ./reading { Reading }
 import ./reference
+import ./refusal { Refusal }
+import ./test_report { PointReport, TestReport }
 import ./timing { Terms }
 import ./units { Energy }
 
@@ -101,6 +103,8 @@ pub fn carry_out(edit bench: Bench, command: Command) -> Text {
       number = bench.start_test()
       return "OK test={number} points={bench.plan.size}"
     }
+    :report(number) => return row_report(bench.test_report(number))
+    :meter_report(number, serial) => return meter_report(bench.test_report(number), serial)
   }
 
   "OK"
@@ -148,10 +152,41 @@ fn test_fields(bench: Bench) -> Text {
 
 fn reading_line(reading: Reading, factor: Factor) -> Text {
   "serial={reading.plate.serial} flashes={reading.train.intervals} counts={reading.counts}"
-    + " error={reading.error} uncertainty={reading.uncertainty}"
+    + " {verdict_fields(reading, factor)}"
+}
+
+fn verdict_fields(reading: Reading, factor: Factor) -> Text {
+  "error={reading.error} uncertainty={reading.uncertainty}"
     + " limit={reading.plate.limit_at(factor)} verdict={reading.verdict(factor).name}"
 }
 
 fn point_line(number: Int, point: Point) -> Text {
   "point={number} {load_fields(point.load)} factor={point.factor}"
+}
+
+fn row_report(report: TestReport) -> Text {
+  serials = report.serials()
+  lines = List.filled_by(serials.size, place => {
+    "serial={serials[place]} verdict={report.verdict(place).name}"
+      + " failed={comma_list(report.points_with(place, :fail))}"
+      + " unsure={comma_list(report.points_with(place, :unsure))}"
+  })
+
+  "OK points={report.points.size} {listing(lines)}"
+}
+
+fn comma_list(numbers: [Int]) -> Text {
+  if numbers.is_empty() { "none" } else { numbers.map(number => "{number}").join(",") }
+}
+
+fn meter_report(report: TestReport, serial: Serial) -> Text {
+  place = report.serials().find(serial) else fail Refusal.not_tested
+  lines = List.filled_by(report.points.size, i => finding_line(i + 1, report.points[i], place))
+  "OK serial={serial} verdict={report.verdict(place).name} {listing(lines)}"
+}
+
+fn finding_line(number: Int, report: PointReport, place: Size) -> Text {
+  finding = report.findings[place]
+  "point={number} run={finding.run} {load_fields(report.point.load)}"
+    + " {verdict_fields(finding.reading, report.point.factor)}"
 }

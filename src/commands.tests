@@ -351,9 +351,87 @@ test "a test that's cut short switches off, and keeps its finished runs" {
   var bench = planned_bench()
   stop = each("ABORT", "OUTPUT OFF", "RESET")
   expect bench.send("TEST\nSKIP 70\n{stop}\nSTATUS") == "{switched_off} reference=20908 run=none"
+  expect bench.send("REPORT 1") fails :test_aborted
+  expect bench.send("REPORT 2") fails :no_test
   expect bench.send("RESULT 3") fails :aborted
   expect field(bench.send("RESULT 2"), "lines") == "3"
   if stop != "RESET" { expect bench.send("TEST") == "OK test=2 points=3" }
+}
+
+// ## Reports
+
+fn Bench.expect_first_report(edit self) {
+  expect @send("REPORT 1") == """
+    OK points=3 lines=3
+    serial=B verdict=pass failed=none unsure=none
+    serial=D verdict=fail failed=1 unsure=none
+    serial=F verdict=fail failed=3 unsure=none
+    """
+  expect @send("REPORT 1 F") == """
+    OK serial=F verdict=fail lines=3
+    point=1 run=2 voltage=230.000 current=5.000 phase=0.000 error=0.9655 uncertainty=0.0065 limit=1.0000 verdict=pass
+    point=2 run=3 voltage=230.000 current=0.250 phase=0.000 error=1.1804 uncertainty=0.0343 limit=1.5000 verdict=pass
+    point=3 run=4 voltage=230.000 current=5.000 phase=60.000 error=1.1804 uncertainty=0.0343 limit=1.0000 verdict=fail
+    """
+}
+
+test "a report has each meter's first sure reading at each point" {
+  var bench = planned_bench()
+  line = bench.send("TEST\nSKIP 1000\nREPORT 1 B").lines()[1]
+  expect field(line, "run") == "1" and field(line, "error") == "-0.3653"
+  bench.expect_first_report()
+}
+
+test "a report is held back until the last run's time is up" {
+  var bench = planned_bench()
+  expect bench.send("TEST\nSKIP 14.219\nSKIP 52.1\nSKIP 243.497\nREPORT 1") fails :test_running
+  expect bench.send("SKIP 0.001") == "OK"
+  bench.expect_first_report()
+}
+
+test "a meter that's still unsure after three runs keeps its last reading" {
+  var bench = Bench(7)
+  expect bench.send("CONNECT P17 1000 60 1\nPOINT 230 5 0\nTEST\nSKIP 561.107\nREPORT 1")
+    == "OK points=1 lines=1\nserial=P17 verdict=unsure failed=none unsure=1"
+  reply = bench.send("REPORT 1 P17")
+  expect field(reply, "run") == "3" and reply.contains(" error=-1.0002 uncertainty=0.0008 ")
+  expect bench.send("RESULT 4") fails :no_run
+}
+
+test "a failure outweighs a doubt, and a doubt outweighs a pass" {
+  (factors, outcome) = each(
+    ("1 0.5 2 1 0.5", "verdict=fail failed=2,5 unsure=1,4"),
+    ("2 1 2", "verdict=unsure failed=none unsure=2"),
+  )
+  var bench = Bench(7)
+  for factor in factors.words() { _ = bench.send("POINT 230 5 0 {factor}") }
+  expect bench.send("CONNECT P17 1000 60 1\nTEST\nSKIP 10000\nREPORT 1").ends_with(outcome)
+}
+
+test "a point's limit is rounded down, and then so is its target" {
+  var bench = Bench(7)
+  reply = bench.send("CONNECT B 1000 60 0.0199\nPOINT 230 5 0 0.5\nTEST\nSTATUS")
+  expect field(reply, "remaining") == "557.656"
+  expect bench.send("SKIP 600\nREPORT 1 B")
+    .ends_with(" error=-0.0080 uncertainty=0.0007 limit=0.0099 verdict=pass")
+}
+
+test "a report outlasts its row, its plan and its runs, until ten more tests have ended" {
+  var bench = planned_bench()
+  expect bench.send("TEST\nSKIP 1000\nRESET\nPLAN") == "OK lines=0"
+  _ = bench.send("CONNECT Z 1000 60 1\nPOINT 110 1 0\n{load_3600_watts}")
+  for _ in 0..1000 { _ = bench.send("RUN\nSKIP 6") }
+  expect bench.send("RESULT 4") fails :no_run
+
+  ending = each("SKIP 100000", "ABORT")
+  for _ in 0..10 {
+    _ = bench.send("TEST")
+    bench.expect_first_report()
+    expect bench.send("REPORT 1 Z") fails :not_tested
+    _ = bench.send(ending)
+  }
+
+  expect bench.send("REPORT 1") fails :no_test
 }
 
 // ## A technician who counts by eye

@@ -116,6 +116,54 @@ test "a shutdown doesn't wait for an idle caller" with scenarios {
   })
 }
 
+// ## Tests
+
+// At 3.6 W, each of its runs takes over an hour.
+const slow_plan =
+  "CONNECT A 1000 60 1\nPOINT 240 0.015 0\nPOINT 120 0.03 0 0.5\nPOINT 240 0.03 60\n"
+
+test "a test carries on by the clock with nobody connected, just as if it were skipped"
+    with scenarios {
+  with_server(() => {
+    questions = "REPORT 1 A\nSTATUS\nMETERS\n"
+    _ = send("a", "{slow_plan}TEST\nSKIP 3600000\n")
+    skipped = send("a", questions)
+    expect skipped.starts_with("OK serial=A ")
+    close("a")
+
+    restart_with("--seed 1 --speed 1000")
+    _ = send("a", "{slow_plan}TEST\n")
+    close("a")
+    wait(1h)
+    expect send("b", questions) == skipped
+  })
+}
+
+test "only one of the callers who start a test at once gets it, with the plan as it was then"
+    with scenarios {
+  with_server(() => {
+    _ = send("a", slow_plan)
+    lines = ["TEST\n", "TEST\n", "POINT 230 5 0\n"]
+    replies = simulate(only: [], () => tasks.map_index(3, i => send("caller-{i}", lines[i])))
+    points = if replies[2].starts_with("ERR busy") { 3 } else { 4 }
+    expect replies[..2].sorted()
+      == ["ERR busy a run is in progress\n", "OK test=1 points={points}\n"]
+    expect send("a", "SKIP 3600000\nREPORT 1\n").starts_with("OK\nOK points={points} ")
+  })
+}
+
+test "a report is refused for its test before its meter" with scenarios {
+  with_server(() => {
+    _ = send("a", "{slow_plan}TEST\nSKIP 3600000\nTEST\nABORT\nTEST\n")
+    expect send("a", "REPORT 4 Z\nREPORT 3 Z\nREPORT 2 Z\nREPORT 1 Z\n").lines() == [
+      "ERR no_test there is no such test, or it's too old",
+      "ERR running that test hasn't finished",
+      "ERR aborted that test was aborted",
+      "ERR no_meter that meter wasn't in the test",
+    ]
+  })
+}
+
 // ## Limits on a connection
 
 fn is_closed(connection: Str) -> Bool { write_bytes(connection, "", 100ms).is_closed() }

@@ -27,6 +27,8 @@ pub type Command =
   | plan
   | clear_plan
   | test
+  | report(number: Int)
+  | meter_report(number: Int, serial: Serial)
 
 type Verb =
   | connect
@@ -45,6 +47,7 @@ type Verb =
   | point
   | plan
   | test
+  | report
 
 pub fn parse(line: Str) -> Command fails Refusal {
   words = line.words().list()
@@ -52,12 +55,12 @@ pub fn parse(line: Str) -> Command fails Refusal {
   verb = Verb.from_name(first.lower_ascii()) else fail Refusal.unknown
   match (verb, words[1..]) {
     (:connect, [serial, constant, rating, limit]) => :connect(Nameplate {
-      serial: Serial.of(serial) else fail Refusal.value,
+      serial: parse_serial(serial),
       constant: MeterConstant.of(parse_whole(constant)) else fail Refusal.value,
       rating: Rating.of(parse_thousandths(rating)) else fail Refusal.value,
       limit: Limit.of(parse_percent(limit)) else fail Refusal.value,
     })
-    (:disconnect, [serial]) => :disconnect(Serial.of(serial) else fail Refusal.value)
+    (:disconnect, [serial]) => :disconnect(parse_serial(serial))
     (:meters, []) => :meters
     (:voltage, [volts]) => :voltage(parse_volts(volts))
     (:current, [amps]) => :current(parse_amps(amps))
@@ -78,9 +81,13 @@ pub fn parse(line: Str) -> Command fails Refusal {
     (:plan, []) => :plan
     (:plan, [word]) => if word.lower_ascii() == "clear" { :clear_plan } else { fail Refusal.value }
     (:test, []) => :test
+    (:report, [number]) => :report(parse_whole(number))
+    (:report, [number, serial]) => :meter_report(parse_whole(number), parse_serial(serial))
     else => fail Refusal.arguments
   }
 }
+
+fn parse_serial(word: Str) -> Serial { Serial.of(word) else fail Refusal.value }
 
 fn parse_whole(word: Str) -> Int { word.parse_digits(10) else fail Refusal.value }
 

@@ -75,6 +75,11 @@ test "only the word CLEAR clears the plan" {
   expect parse("PLAN CLEAR 1") fails :arguments
 }
 
+test "TEST takes nothing, and REPORT takes a number and perhaps a serial" {
+  expect parse(each("TEST 1", "REPORT", "REPORT 1 A B")) fails :arguments
+  expect parse(each("REPORT -1", "REPORT A", "REPORT 1 a=b")) fails :value
+}
+
 test "no arguments make the parser panic" (verb: Verb, arguments: List<Text>) {
   _ = parse("{verb.name} {arguments.join(" ")}") catch refusal {
     expect refusal is :arguments | :value

@@ -1,4 +1,4 @@
-// Why a command was refused. The caller gets "ERR", the case's name and its explanation.
+// Why a command was refused. The caller gets "ERR", a word and an explanation.
 
 pub table Refusal | explanation: Str {
   unknown         | "there is no such command"
@@ -18,6 +18,20 @@ pub table Refusal | explanation: Str {
   aborted         | "that run was aborted"
   plan_full       | "the plan has no room for another point"
   plan_empty      | "the plan has no points"
+  no_test         | "there is no such test, or it's too old"
+  test_running    | "that test hasn't finished"
+  test_aborted    | "that test was aborted"
+  not_tested      | "that meter wasn't in the test"
 }
 
-pub fn Refusal.reply(self) -> Text { "ERR {@name} {@explanation}" }
+// Some of REPORT's refusals share a word with others, but need their own explanations.
+pub fn Refusal.word(self) -> Str {
+  match self {
+    :test_running => "running"
+    :test_aborted => "aborted"
+    :not_tested => "no_meter"
+    else => @name
+  }
+}
+
+pub fn Refusal.reply(self) -> Text { "ERR {@word()} {@explanation}" }

@@ -168,7 +168,7 @@ fn PlainBench.status(self) -> Text {
 }
 
 fn send(line: Str) -> Text {
-  carry_out(protocol.parse(line)) catch refusal { "ERR {refusal.name}" }
+  carry_out(protocol.parse(line)) catch refusal { "ERR {refusal.word()}" }
 }
 
 fn expect_same_as(plain: PlainBench) {
