@@ -6,7 +6,9 @@ pub type Outcome<T> = finished(T) | aborted
 pub type History<T: Copy + Owned + Equal> {
   pub readonly capacity: Size,
   pub readonly next_number: Int = 1,
-  outcomes: Table<Int, Outcome<T>> = Table(),
+
+  // One command can end all of a test's runs. Freezing them keeps them out of its caller's memory.
+  outcomes: Table<Int, Frozen<Outcome<T>>> = Table(),
 } where capacity >= 1
   // It has just the last `capacity` that have ended.
   claim every number: Int {
@@ -22,7 +24,7 @@ pub fn History.visit_tables(edit self, edit visitor: Visitor) { @outcomes.visit(
 pub fn History.record(edit self, take outcome: Outcome<T>) {
   claim @has_added(old self, outcome)
 
-  @outcomes.put(@next_number, outcome)
+  @outcomes.put(@next_number, Frozen.of(outcome))
   @outcomes.remove(@next_number - @capacity)
   @next_number += 1
 }
@@ -30,7 +32,7 @@ pub fn History.record(edit self, take outcome: Outcome<T>) {
 pub fn History.outcome(self, number: Int) -> read Outcome<T>? {
   claim (result is not none) == (max(1, @next_number - @capacity) <= number < @next_number)
 
-  @outcomes.get(number)
+  (try @outcomes.get(number)).value
 }
 
 // ## For claims

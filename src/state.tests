@@ -1,5 +1,6 @@
 // Compares the bench, clock and all, with a plain one that's written from README.md and NOTES.md.
 // The plain one shares no code with it. It's told how long a run takes, and doesn't measure.
+import runtime
 import tasks
 import ./protocol
 import ./units { Millionths, Thousandths }
@@ -224,5 +225,17 @@ test "the bench agrees with a plain one" (seed: Int, turns: List<Turn>) {
 
       expect_same_as(plain)
     }
+  }
+}
+
+// This shortage is past any that a test could bring about, so test/low_memory.stet checks that one
+// ends.
+test "a shortage of memory is the first refusal of a run or a test, except during a test" {
+  (setup, refusal) =
+    each(("STATUS", "ERR no_memory"), ("CONNECT A 1000 60 1\nPOINT 230 5 0\nTEST", "ERR busy"))
+  with Shared = new(1, 0) {
+    for line in setup.lines() { _ = send(line) }
+    runtime.simulate_memory_shortage(true)
+    expect send("RUN") == refusal and send("TEST") == refusal
   }
 }
