@@ -1,5 +1,6 @@
 // Compares the bench, clock and all, with a plain one that's written from README.md and NOTES.md.
-// The plain one shares no code with it. It's told how long a run takes, and doesn't measure.
+// The plain one shares no code with it. It's told how long a caller's run takes, and the verdicts
+// of a test's runs, and doesn't measure.
 import runtime
 import tasks
 import ./protocol
@@ -22,6 +23,9 @@ table Level | volts: Int | amps: Int | degrees: Int | twice_cosine: Int {
   high      | 1000       | 60        | 180          | 2
 }
 
+type FactorInThousandths = Int where 500 <= it <= 5000
+data PlainPoint { voltage: Level, current: Level, phase: Level, factor: FactorInThousandths }
+
 type Step =
   | connect(Make)
   | disconnect(Make)
@@ -34,6 +38,9 @@ type Step =
   | reset
   | skip(ms: u16)
   | longest_skip
+  | point(PlainPoint)
+  | clear_plan
+  | test
 
 fn Step.line(self) -> Text {
   match self {
@@ -48,6 +55,10 @@ fn Step.line(self) -> Text {
     :reset => "RESET"
     :skip(ms) => "SKIP {Thousandths.units(ms)}"
     :longest_skip => "SKIP 1000000000"
+    :point(point) => "POINT {point.voltage.volts} {point.current.amps} {point.phase.degrees}"
+      + " {Thousandths.units(point.factor)}"
+    :clear_plan => "PLAN CLEAR"
+    :test => "TEST"
   }
 }
 
@@ -60,6 +71,9 @@ data Dials {
   is_on: Bool = false,
 }
 
+// For each point that it has reached, it has every meter's verdict so far.
+data PlainTest { verdicts: List<List<Text>> = [], runs_at_point: Int = 0 }
+
 type PlainBench {
   row: List<PlainMeter> = [],
   dials: Dials = Dials {},
@@ -67,9 +81,12 @@ type PlainBench {
   nanojoules: i128 = 0,
   run_ms: Int = 0,           // This is 0 between runs.
   results: List<Text> = [],  // How the reply begins, for each run that has ended.
+  plan: List<PlainPoint> = [],
+  test: PlainTest? = none,
+  reports: List<Text> = [],  // The whole reply, for each test that has ended.
 }
 
-// Returns every reason that there is to refuse the step.
+// Returns every reason that there is to refuse the step, in order.
 fn PlainBench.objections(self, step: Step) -> List<Text> {
   checks: List<(Text, Bool)> = match step {
     :connect(make) => [
@@ -82,19 +99,33 @@ fn PlainBench.objections(self, step: Step) -> List<Text> {
       ("no_meter", @row.all(meter => meter.make != make)),
     ]
     :voltage(_) | :phase(_) => [("busy", @run_ms > 0)]
-    :current(level) => [
-      ("busy", @run_ms > 0),
-      ("overcurrent", @row.any(meter => level.amps > meter.make.amps)),
-    ]
+    :current(level) => [("busy", @run_ms > 0), ("overcurrent", @is_too_much(level))]
     :run => [
       ("busy", @run_ms > 0),
       ("row_empty", @row.is_empty()),
       ("no_power", @microwatts() == 0),
     ]
+    :point(point) => [
+      ("busy", @test is not none),
+      ("plan_full", @plan.size == 32),
+      ("no_power", point.voltage.volts * point.current.amps * point.phase.twice_cosine == 0),
+      ("overcurrent", @is_too_much(point.current)),
+    ]
+    :clear_plan => [("busy", @test is not none)]
+    :test => [
+      ("busy", @run_ms > 0),
+      ("row_empty", @row.is_empty()),
+      ("plan_empty", @plan.is_empty()),
+      ("overcurrent", @plan.any(point => @is_too_much(point.current))),
+    ]
     :output(_) | :abort | :reset | :skip(_) | :longest_skip => []
   }
 
   checks.filter(check => check.1).map(check => "ERR {check.0}")
+}
+
+fn PlainBench.is_too_much(self, level: Level) -> Bool {
+  @row.any(meter => level.amps > meter.make.amps)
 }
 
 fn PlainBench.apply(edit self, step: Step, reply: Str) {
@@ -114,9 +145,13 @@ fn PlainBench.apply(edit self, step: Step, reply: Str) {
     :reset => {
       @dials = Dials {}
       @row.clear()
+      @plan.clear()
     }
-    :skip(ms) => @pass(ms)
-    :longest_skip => @pass(1_000_000_000_000)
+    :skip(ms) => return @pass(ms)
+    :longest_skip => return @pass(1_000_000_000_000)
+    :point(point) => @plan.push(point)
+    :clear_plan => @plan.clear()
+    :test => return @start_point(PlainTest {})
   }
 
   if @dials != before {
@@ -126,10 +161,88 @@ fn PlainBench.apply(edit self, step: Step, reply: Str) {
   if @run_ms > 0 and (step is :abort or not @dials.is_on) {
     @run_ms = 0
     @results.push("ERR aborted")
+    if @test is not none { @end_test("ERR aborted") }
   }
 }
 
+fn PlainBench.start_point(edit self, take test: PlainTest) {
+  point = @plan[test.verdicts.size]
+  dials = Dials { voltage: point.voltage, current: point.current, phase: point.phase, is_on: true }
+  if dials != @dials { @settling_ms = 2000 }
+  @dials = dials
+  test.verdicts.push(@row.map(_ => "unsure"))
+  test.runs_at_point = 0
+  @start_test_run(test)
+}
+
+fn PlainBench.start_test_run(edit self, take test: PlainTest) {
+  test.runs_at_point += 1
+  limit = @plan[test.verdicts.size - 1].factor / 10  // This is in parts per million.
+  target = max(2, limit / [10, 100, 1000][test.runs_at_point - 1])
+
+  // A run takes enough counts for its target, and two and a half flashes of the coarsest meter.
+  coarsest = @row.map(meter => meter.make.constant).min() else panic("a test has a meter")
+  counts = (1_400_000).ceil_div(target - 1) + 1
+  nanojoules = counts * 3_600_000_000 + 9_000_000_000_000_000 / coarsest
+  @run_ms = @settling_ms + nanojoules.ceil_div(@steady_microwatts())
+  @test = test
+}
+
+fn PlainBench.follow_test_run(edit self, take test: PlainTest) {
+  lines = send("RESULT {@results.size}").lines().map(line => "{line}")
+  edit verdicts = test.verdicts[test.verdicts.size - 1]
+  for i, edit verdict in verdicts {
+    if verdict == "unsure" {
+      verdict = lines[1 + i].cut_last('=').1 else panic("no verdict")
+    }
+  }
+
+  if verdicts.has("unsure") and test.runs_at_point < 3 {
+    @start_test_run(test)
+  } else if test.verdicts.size < @plan.size {
+    @start_point(test)
+  } else {
+    @end_test(@report_of(test))
+  }
+}
+
+fn PlainBench.report_of(self, test: PlainTest) -> Text {
+  var reply = "OK points={@plan.size} lines={@row.size}"
+  for place, meter in @row {
+    failed = test.points_where(place, "fail")
+    unsure = test.points_where(place, "unsure")
+    verdict = if failed != "none" { "fail" } else if unsure != "none" { "unsure" } else { "pass" }
+    reply.add("\nserial={meter.make.name} verdict={verdict} failed={failed} unsure={unsure}")
+  }
+
+  reply
+}
+
+fn PlainTest.points_where(self, place: Size, verdict: Str) -> Text {
+  var list = ""
+  for i, row in @verdicts {
+    if row[place] == verdict { list.add(",{i + 1}") }
+  }
+
+  list.strip_prefix(",") else "none"
+}
+
+fn PlainBench.end_test(edit self, report: Str) {
+  @reports.push(report)
+  @test = none
+  @dials = Dials {}
+  @settling_ms = 0
+}
+
 fn PlainBench.pass(edit self, ms: Int) {
+  if @test is none or ms < @run_ms { return @pass_at_one_load(ms) }
+  later = ms - @run_ms
+  @pass_at_one_load(@run_ms)
+  if @test.take() is some(test) { @follow_test_run(test) }
+  @pass(later)
+}
+
+fn PlainBench.pass_at_one_load(edit self, ms: Int) {
   if 0 < @run_ms <= ms { @results.push("OK {@load_fields()} lines={@row.size}\n") }
   @run_ms = max(0, @run_ms - ms)
 
@@ -145,9 +258,13 @@ fn PlainBench.deliver_for(edit self, ms: Int) {
   for edit meter in @row { meter.nanojoules += nanojoules }
 }
 
+fn PlainBench.steady_microwatts(self) -> Int {
+  @dials.voltage.volts * @dials.current.amps * @dials.phase.twice_cosine * 500_000
+}
+
 fn PlainBench.microwatts(self) -> Int {
   if not @dials.is_on { return 0 }
-  steady = @dials.voltage.volts * @dials.current.amps * @dials.phase.twice_cosine * 500_000
+  steady = @steady_microwatts()
   if @settling_ms > 0 { steady / 2 } else { steady }
 }
 
@@ -164,8 +281,9 @@ fn PlainBench.status(self) -> Text {
     "none"
   }
 
+  progress = @test.map(test => " test={@reports.size + 1} point={test.verdicts.size}") else ""
   "OK output={output} {@load_fields()} power={Millionths.units(@microwatts())}"
-    + " reference={@nanojoules / 3_600_000_000} run={run}"
+    + " reference={@nanojoules / 3_600_000_000} run={run}{progress}"
 }
 
 fn send(line: Str) -> Text {
@@ -191,6 +309,14 @@ fn expect_same_as(plain: PlainBench) {
   for i, start in plain.results { expect send("RESULT {i + 1}").starts_with(start) }
   expect send("RESULT {plain.results.size + 1}")
     == if plain.run_ms > 0 { "ERR running" } else { "ERR no_run" }
+  for i, report in plain.reports {
+    expect send("REPORT {i + 1}")
+      == if i < plain.reports.size - 10 { "ERR no_test" } else { report }
+  }
+
+  expect send("REPORT {plain.reports.size + 1}")
+    == if plain.test is none { "ERR no_test" } else { "ERR running" }
+  expect send("PLAN").lines().size == 1 + plain.plan.size
 }
 
 // The caller sleeps for a while, and then takes a step.
@@ -207,25 +333,48 @@ const opening: List<Step> = [
   :run,
 ]
 
-test "the bench agrees with a plain one" (seed: Int, turns: List<Turn>) {
+const opening_with_test: List<Step> = [
+  :connect(:usual),
+  :connect(:fine),
+  :point(PlainPoint { voltage: :high, current: :high, phase: :middle, factor: 500 }),
+  :point(PlainPoint { voltage: :high, current: :high, phase: :middle, factor: 5000 }),
+  :point(PlainPoint { voltage: :high, current: :high, phase: :low, factor: 1000 }),
+  :test,
+]
+
+fn compare_with_plain(seed: Int, turns: [Turn]) {
   var plain = PlainBench {}
   with Shared = new(seed, speed) {
-    for turn in opening.map(step => Turn { step }) + turns {
+    for turn in turns {
       _ = tasks.sleep(Duration.from_ms(turn.sleep_ms))
+      reply = send(turn.step.line())
       plain.pass(Int(turn.sleep_ms) * speed)
 
       objections = plain.objections(turn.step)
-      reply = send(turn.step.line())
       if objections.is_empty() {
-        expect turn.step is :run or reply == "OK"
+        expect turn.step is :run
+          or reply == match turn.step {
+            :point(_) => "OK point={plain.plan.size + 1}"
+            :test => "OK test={plain.reports.size + 1} points={plain.plan.size}"
+            else => "OK"
+          }
+
         plain.apply(turn.step, reply)
       } else {
-        expect objections.has(reply)
+        expect reply == objections[0]
       }
 
       expect_same_as(plain)
     }
   }
+}
+
+test "the bench agrees with a plain one" (seed: Int, turns: List<Turn>) {
+  compare_with_plain(seed, opening.map(step => Turn { step }) + turns)
+}
+
+test "the bench agrees with a plain one once a test has started" (seed: Int, turns: List<Turn>) {
+  compare_with_plain(seed, opening_with_test.map(step => Turn { step }) + turns)
 }
 
 // This shortage is past any that a test could bring about, so test/low_memory.stet checks that one
