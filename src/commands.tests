@@ -494,13 +494,12 @@ fn true_error(plate: Nameplate, bench_seed: Int, load: Load) -> Int {
   Int(flashes / plate.constant / 100) - 1_000_000
 }
 
-// Holds one line of a result to the rules. `truth` and `target` are in parts per million.
-fn audit_line(line: Str, plate: Nameplate, truth: Int, target: Int) {
+// Holds one line of a result to the rules. `truth`, `limit` and `target` are in parts per million.
+fn audit_line(line: Str, plate: Nameplate, truth: Int, limit: Int, target: Int) {
   error = parts_per_million(line, "error")
   uncertainty = parts_per_million(line, "uncertainty")
-  limit = parts_per_million(line, "limit")
   expect field(line, "serial") == plate.serial
-  expect limit == plate.limit.units
+  expect parts_per_million(line, "limit") == limit
   expect (error - truth).abs() <= uncertainty <= target
 
   ratio = F64(number(line, "flashes")) / F64(plate.constant) / (F64(number(line, "counts")) / 1e6)
@@ -532,7 +531,7 @@ fn Bench.audited_run(
   expect lines.size == 1 + row.size
   for i, plate in row {
     target = asked?.units else (plate.limit.units / 10)
-    audit_line(lines[1 + i], plate, true_error(plate, bench_seed, load), target)
+    audit_line(lines[1 + i], plate, true_error(plate, bench_seed, load), plate.limit.units, target)
   }
 
   reply
@@ -593,4 +592,100 @@ test "a full row keeps the rules at two loads, and some meters are good at only 
   }
 
   expect any i in 0..256 { results[0][i] == "pass" and results[1][i] == "fail" }
+}
+
+// Takes the run in progress to its end in two steps. Returns its number and its meters' lines.
+fn Bench.watch_run(edit self, cut: u8) -> (Int, List<Text>) {
+  status = @send("STATUS")
+  remaining = Thousandths.read(field(status, "remaining")) else panic("not a time")
+  first_step = remaining.div(255, :down) * Int(cut)
+  @advance(first_step)
+  @advance(remaining - first_step)
+  run = number(status, "run")
+  (run, @send("RESULT {run}").lines()[1..].map(line => "{line}"))
+}
+
+// Audits each run at the test's present point. Returns what each meter's report should say of it.
+fn Bench.audited_point(
+  edit self,
+  bench_seed: Int,
+  row: [Nameplate],
+  point: Point,
+  cut: u8,
+) -> List<Text> {
+  load = point.load
+  var findings: List<Text> = row.map(_ => "unsure")
+  for divisor in [10, 100, 1000] {
+    if not findings.any(finding => finding.ends_with("unsure")) { break }
+    (run, lines) = @watch_run(cut)
+    for i, plate in row {
+      limit = plate.limit.units * point.factor.units / 1000
+      truth = true_error(plate, bench_seed, load)
+      audit_line(lines[i], plate, truth, limit, max(2, limit / divisor))
+      if findings[i].ends_with("unsure") {
+        findings[i] = "run={run} voltage={load.voltage} current={load.current} phase={load.phase} "
+          + lines[i].words().list()[3..].join(" ")
+      }
+    }
+  }
+
+  findings
+}
+
+type Plates = List<Nameplate> where 1 <= it.size <= 8
+type Points = List<Point> where 1 <= it.size <= 6
+
+fn audit_test(bench_seed: Int, plates: [Nameplate], points: [Point], cut: u8) {
+  var bench = Bench(bench_seed), plan = List<Point>()
+  row = List.filled_by(plates.size, i => Nameplate { ..plates[i], serial: "M{i}" })
+  for plate in row { bench.connect(plate) }
+  for wanted in points {
+    var point = wanted
+    for plate in row { point.load.current = min(point.load.current, plate.rating) }
+    line = "POINT {point.load.voltage} {point.load.current} {point.load.phase} {point.factor}"
+    if point.load.power() == 0 {
+      expect bench.send(line) fails :no_power
+    } else {
+      plan.push(point)
+      expect bench.send(line) == "OK point={plan.size}"
+    }
+  }
+
+  if plan.is_empty() { return }
+  _ = bench.send("TEST")
+  var hurried = copy bench
+  hurried.advance(9_000_000_000_000_000)
+
+  findings = plan.map(point => bench.audited_point(bench_seed, row, point, cut))
+  for place, plate in row {
+    reply = bench.send("REPORT 1 {plate.serial}")
+    expect reply.lines().size == 1 + plan.size
+    for i, line in reply.lines()[1..] { expect line == "point={i + 1} {findings[i][place]}" }
+    expect (field(reply, "verdict") == "pass")
+      == findings.all(lines => lines[place].ends_with("=pass"))
+    expect hurried.send("REPORT 1 {plate.serial}") == reply
+  }
+
+  for line in ["REPORT 1", "STATUS", "METERS"] { expect hurried.send(line) == bench.send(line) }
+}
+
+test "a test's runs keep the rules, and give the same report in one step as in many" (
+  bench_seed: Int,
+  plates: Plates,
+  points: Points,
+  cut: u8,
+) {
+  audit_test(bench_seed, plates, points, cut)
+}
+
+test "a full plan keeps the rules at the smallest and largest loads" {
+  load = each(Load { voltage: 0.001, current: 0.001 }, Load { voltage: 1000, current: 1000 })
+  plates = List.filled_by(64, i => Nameplate {
+    serial: "M",
+    constant: if i % 2 == 0 { 1 } else { 100_000 },
+    rating: 1000,
+    limit: if i < 2 { 10 } else { 0.01 },
+  })
+
+  audit_test(seed, plates, List.filled(32, Point { load, factor: each(0.5, 5) }), 100)
 }
