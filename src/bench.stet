@@ -7,6 +7,7 @@ import ./nameplate { Nameplate, Serial }
 import ./point { Point }
 import ./refusal { Refusal }
 import ./rig { Rig }
+import ./run { is_sound }
 import ./sequence { Sequence }
 import ./test_report { TestReport }
 import ./timing { Target, Terms }
@@ -21,6 +22,16 @@ pub type Bench {
   sequence: Sequence? = none,  // This is none between tests.
   history: History<TestReport> = History(tests_kept),
 }
+  claim @plan.size <= 32 and every point in @plan { point.load.power() > 0 }
+  claim @history.capacity == 10
+
+  // A test always has a run in progress, at its present point, and the row can take every point.
+  claim if @sequence is some(sequence) { @can_go_on_with(sequence) and @is_running(sequence) }
+
+  claim every method { @rig.keeps_results_of(old @rig) }
+  claim every method { @keeps_reports_of(old self) }
+  claim every method except [connect, disconnect, reset] { @rig.has_same_row_as(old @rig) }
+  claim every method except [add_point, clear_plan, reset] { @plan == old @plan }
 
 pub fn Bench.new(seed: Int) -> Bench { Bench { rig: Rig(seed) } }
 
@@ -43,6 +54,8 @@ pub fn Bench.set_output(edit self, is_on: Bool) {
 }
 
 pub fn Bench.abort(edit self) {
+  claim @has_aborted_any_test_of(old self)
+
   if @is_testing() { @end_test(:aborted) } else { @rig.abort() }
 }
 
@@ -55,6 +68,10 @@ pub fn Bench.reset(edit self) {
 // ## The plan
 
 pub fn Bench.add_point(edit self, point: Point) {
+  spec is_safe = every meter in old @rig.meters { point.load.current <= meter.plate.rating }
+  claim succeeds
+    == (not @is_testing() and (old @plan).size < 32 and point.load.power() > 0 and is_safe)
+
   if @is_testing() { fail Refusal.busy }
   if @plan.size >= max_points { fail Refusal.plan_full }
   if point.load.power() == 0 { fail Refusal.no_power }
@@ -81,6 +98,12 @@ pub fn Bench.test_progress(self) -> TestProgress? {
 
 // Returns the test's number.
 pub fn Bench.start_test(edit self) -> Int {
+  claim succeeds
+    == (old @rig.run is none and not @plan.is_empty() and (old self).has_row_for_plan())
+  claim if succeeds {
+    @has_started_test(old self) and result == @history.next_number
+  }
+
   if @rig.progress() is not none { fail Refusal.busy }
   if @rig.meters.is_empty() { fail Refusal.row_empty }
   if @plan.is_empty() { fail Refusal.plan_empty }
@@ -91,8 +114,21 @@ pub fn Bench.start_test(edit self) -> Int {
 
 // Time stops at the end of each of a test's runs, so that the next one starts at that instant.
 pub fn Bench.advance(edit self, elapsed: Seconds) {
+  claim succeeds
+  claim terminates
+  claim @has_gone_on_from(old self)
+  claim if old @sequence is none {
+    @rig.source.has_advanced(old @rig.source, elapsed) and @rig.has_run_for(old @rig, elapsed)
+  }
+
   var left = elapsed
   while @is_testing() and @rig.progress() is some(run) and run.time_left <= left {
+    decreases @most_runs_left()
+    invariant @has_gone_on_from(old self)
+    invariant if old @sequence is none { identical(self, old self) and left == elapsed }
+    invariant @rig.keeps_results_of(old @rig) and @keeps_reports_of(old self)
+    invariant @rig.has_same_row_as(old @rig) and @plan == old @plan
+
     left -= run.time_left
     @finish_run()
   }
@@ -101,6 +137,12 @@ pub fn Bench.advance(edit self, elapsed: Seconds) {
 }
 
 pub fn Bench.test_report(self, number: Int) -> TestReport {
+  claim if @history.outcome(number) is some(:finished(report)) {
+    succeeds and result == report
+  } else {
+    fails
+  }
+
   if @test_progress()?.number == number { fail Refusal.test_running }
   match @history.outcome(number) {
     some(:finished(report)) => report
@@ -110,6 +152,9 @@ pub fn Bench.test_report(self, number: Int) -> TestReport {
 }
 
 fn Bench.start_next_run(edit self, take sequence: Sequence) {
+  proved require @rig.run is none and @can_go_on_with(sequence)
+  claim succeeds
+
   point = @plan[sequence.points_done()]
   @rig.set_load(point.load)
   @rig.set_output(true)
@@ -118,10 +163,16 @@ fn Bench.start_next_run(edit self, take sequence: Sequence) {
 }
 
 fn Bench.finish_run(edit self) {
+  claim succeeds and @has_gone_on_from(old self)
+  claim @most_runs_left() < (old self).most_runs_left()
+
   run = @rig.progress() else panic("a test always has a run in progress")
   var sequence = @sequence.take() else panic("a test is in progress")
   @rig.advance(run.time_left)
   sequence.record(run.number, @rig.report(run.number))
+
+  // Without this step, the proof takes a minute.
+  prove sequence.report.is_true_of(@rig.meters, @plan)
   if sequence.points_done() < @plan.size {
     @start_next_run(sequence)
   } else {
@@ -130,8 +181,72 @@ fn Bench.finish_run(edit self) {
 }
 
 fn Bench.end_test(edit self, take outcome: Outcome<TestReport>) {
+  claim succeeds
+
   @sequence = none
   @history.record(outcome)
   @rig.set_output(false)
   @rig.set_load(Load {})
+}
+
+// ## For claims
+
+spec fn Bench.has_row_for_plan(self) -> Bool {
+  not @rig.meters.is_empty() and every point in @plan {
+    every meter in @rig.meters { point.load.current <= meter.plate.rating }
+  }
+}
+
+spec fn Bench.can_go_on_with(self, sequence: Sequence) -> Bool {
+  @has_row_for_plan() and sequence.is_true_of(@rig.meters, @plan)
+}
+
+spec fn Bench.is_running(self, sequence: Sequence) -> Bool {
+  point = @plan.get(sequence.points_done()) else return false
+  terms = Terms { factor: point.factor, precision: :of_limit(sequence.share) }
+  @rig.run is some(run)
+    and run.report.load == point.load
+    and run.report.factor == point.factor
+    and is_sound(run.report.readings, @rig.meters, terms)
+}
+
+spec fn Bench.most_runs_left(self) -> Int {
+  if @sequence is some(sequence) { sequence.most_runs_left(@plan) } else { 0 }
+}
+
+pub spec fn Bench.has_same_tests_as(self, earlier: Bench) -> Bool {
+  @sequence == earlier.sequence and @history.next_number == earlier.history.next_number
+}
+
+pub spec fn Bench.has_started_test(self, earlier: Bench) -> Bool {
+  earlier.rig.run is none
+    and @history.next_number == earlier.history.next_number
+    and @sequence == Sequence()
+}
+
+// One more test has ended, and has left the output off and the load at zero.
+spec fn Bench.has_ended_test_of(self, earlier: Bench) -> Bool {
+  @sequence is none
+    and @history.next_number == earlier.history.next_number + 1
+    and not @rig.source.is_on
+    and @rig.source.load == Load { voltage: 0, current: 0, phase: 0 }
+}
+
+pub spec fn Bench.has_aborted_any_test_of(self, earlier: Bench) -> Bool {
+  if earlier.sequence is none { return @has_same_tests_as(earlier) }
+  @has_ended_test_of(earlier) and @history.has_added(earlier.history, :aborted)
+}
+
+// Any test is still going, or has left a report that has the whole plan and is true of the row.
+pub spec fn Bench.has_gone_on_from(self, earlier: Bench) -> Bool {
+  if earlier.sequence is none { return @has_same_tests_as(earlier) }
+  if @is_testing() { return @history.next_number == earlier.history.next_number }
+  @has_ended_test_of(earlier)
+    and @history.outcome(earlier.history.next_number) is some(:finished(report))
+    and report.points.size == @plan.size
+    and report.is_true_of(@rig.meters, @plan)
+}
+
+pub spec fn Bench.keeps_reports_of(self, earlier: Bench) -> Bool {
+  @history.agrees_with(earlier.history)
 }

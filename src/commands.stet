@@ -66,6 +66,25 @@ pub fn carry_out(edit bench: Bench, command: Command) -> Text {
     }
   }
 
+  claim if succeeds {
+    match command {
+      :point(point) => not was_testing and bench.plan == old bench.plan + [point]
+      :clear_plan => not was_testing and bench.plan.is_empty()
+      :reset => bench.plan.is_empty()
+      else => bench.plan == old bench.plan
+    }
+  }
+
+  claim bench.keeps_reports_of(old bench)
+  claim if succeeds {
+    match command {
+      :test => bench.has_started_test(old bench)
+      :skip(_) => bench.has_gone_on_from(old bench)
+      :abort | :reset | :output(false) => bench.has_aborted_any_test_of(old bench)
+      else => bench.has_same_tests_as(old bench)
+    }
+  }
+
   match command {
     :connect(plate) => bench.connect(plate)
     :disconnect(serial) => bench.disconnect(serial)

@@ -44,7 +44,7 @@ pub spec fn History.has_added(self, earlier: History<T>, outcome: Outcome<T>) ->
 
 // No outcome has changed, though it may have become too old to keep.
 pub spec fn History.agrees_with(self, earlier: History<T>) -> Bool {
-  every number in 1..earlier.next_number {
+  @next_number >= earlier.next_number and every number in 1..earlier.next_number {
     @outcome(number) is none or @outcome(number) == earlier.outcome(number)
   }
 }

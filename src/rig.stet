@@ -17,7 +17,7 @@ pub type Rig {
   seed: Int,
   pub readonly meters: List<Meter> = [],
   pub readonly source: Source = Source(),
-  run: Run? = none,
+  pub readonly run: Run? = none,
   history: History<Report> = History(runs_kept),
 }
   // The current is never above the rating of any meter that's connected.

@@ -1,7 +1,8 @@
 // How far a test has got, which decides what it runs next.
+import ./meter { Meter }
 import ./point { Point }
 import ./run { Report }
-import ./test_report { Finding, PointReport, TestReport }
+import ./test_report { are_true_of, Finding, PointReport, TestReport }
 import ./timing { Share }
 
 pub type Sequence {
@@ -16,16 +17,17 @@ pub fn Sequence.points_done(self) -> Size { @report.points.size }
 
 // Takes in a finished run, and moves on to a finer one or to the next point.
 pub fn Sequence.record(edit self, number: Int, run: Report) {
+  claim @has_recorded(old self, number, run)
+
   findings = List.filled_by(run.readings.size, place => {
-    if @findings.get(place) is some(earlier)
-        and earlier.reading.verdict(run.factor) is not :unsure {
+    if @findings.get(place) is some(earlier) and not earlier.is_unsure(run.factor) {
       earlier
     } else {
       Finding { run: number, reading: run.readings[place] }
     }
   })
 
-  is_in_doubt = findings.any(finding => finding.reading.verdict(run.factor) is :unsure)
+  is_in_doubt = findings.any(finding => finding.is_unsure(run.factor))
   if is_in_doubt and finer_than(@share) is some(share) {
     @share = share
     @findings = findings
@@ -41,4 +43,39 @@ table finer_than(share: Share) -> Share? {
   :tenth      => :hundredth
   :hundredth  => :thousandth
   :thousandth => none
+}
+
+// ## For claims
+
+spec fn Sequence.has_recorded(self, earlier: Sequence, number: Int, run: Report) -> Bool {
+  has_moved_on = @points_done() == earlier.points_done() + 1
+  findings = if has_moved_on { @report.points[earlier.points_done()].findings } else { @findings }
+
+  // A meter's finding is its first reading that isn't unsure, or else its last.
+  are_right = findings.size == run.readings.size and every place, finding in findings {
+    if earlier.findings.get(place) is some(first) and not first.is_unsure(run.factor) {
+      finding == first
+    } else {
+      finding.run == number and finding.reading == run.readings[place]
+    }
+  }
+
+  // The row runs again just while some meter is unsure, and at most twice.
+  if earlier.share is not :thousandth
+      and any finding in findings { finding.is_unsure(run.factor) } {
+    are_right and @report == earlier.report and @share.divisor == earlier.share.divisor * 10
+  } else {
+    are_right and has_moved_on and @share is :tenth and @findings.is_empty()
+  }
+}
+
+// It's partway through the plan, and all that it has found is true of the row.
+pub spec fn Sequence.is_true_of(self, meters: [Meter], plan: [Point]) -> Bool {
+  @points_done() < plan.size
+    and @report.is_true_of(meters, plan)
+    and (@findings.is_empty() or are_true_of(@findings, meters, plan[@points_done()]))
+}
+
+pub spec fn Sequence.most_runs_left(self, plan: [Point]) -> Int {
+  3 * (plan.size - @points_done()) - Int(@share)
 }

@@ -1,11 +1,18 @@
 // What a test found. It has its own copy of all that it shows, so it outlasts the row, the plan and
 // the runs.
-import ./nameplate { Serial }
+import ./meter { Meter }
+import ./nameplate { Factor, Serial }
 import ./point { Point }
 import ./reading { Reading, Verdict }
 
 // The reading that stands for a meter at a point, and the number of the run that gave it.
 pub data Finding { run: Int, reading: Reading }
+
+pub fn Finding.is_unsure(self, factor: Factor) -> Bool {
+  claim result == (@reading.verdict(factor) is not :pass | :fail)
+
+  @reading.verdict(factor) is :unsure
+}
 
 // The findings are in row order.
 pub data PointReport { point: Point, findings: List<Finding> }
@@ -23,6 +30,10 @@ pub fn PointReport.verdict(self, place: Size) -> Verdict {
 }
 
 pub fn TestReport.verdict(self, place: Size) -> Verdict {
+  require every point in @points { place < point.findings.size }
+  claim (result is :pass) == every point in @points { point.verdict(place) is :pass }
+  claim (result is :fail) == any point in @points { point.verdict(place) is :fail }
+
   if @points.any(point => point.verdict(place) is :fail) { return :fail }
   if @points.any(point => point.verdict(place) is :unsure) { :unsure } else { :pass }
 }
@@ -35,4 +46,48 @@ pub fn TestReport.points_with(self, place: Size, verdict: Verdict) -> List<Int> 
   }
 
   numbers
+}
+
+// ## For claims
+
+// Each meter has a finding, which is true of it at this point's load.
+pub spec fn are_true_of(findings: [Finding], meters: [Meter], point: Point) -> Bool {
+  findings.size == meters.size
+    and every i, meter in meters { findings[i].reading.is_true_of(meter, point.load) }
+}
+
+// As far as it goes, it has the plan's points in order, and is true of the row at each.
+pub spec fn TestReport.is_true_of(self, meters: [Meter], plan: [Point]) -> Bool {
+  @points.size <= plan.size and every i, done in @points {
+    done.point == plan[i] and are_true_of(done.findings, meters, plan[i])
+  }
+}
+
+pub proof fn test_verdicts_are_deserved(
+  report: TestReport,
+  meters: [Meter],
+  plan: [Point],
+  place: Size,
+) {
+  require report.is_true_of(meters, plan), report.points.size == plan.size, place < meters.size
+
+  spec meter = meters[place]
+
+  // A meter passes only if its reading at every point of the plan is inside that point's limit.
+  claim if report.verdict(place) returns :pass {
+    every i, point in plan {
+      reading = report.points[i].findings[place].reading
+      reading.error.units.abs() + reading.uncertainty.units
+        < meter.plate.limit_at(point.factor).units
+    }
+  }
+
+  // A meter that's bad at any point never passes, and one that's good at them all never fails.
+  spec is_good = every point in plan {
+    meter.hidden_error(point.load).abs() < meter.plate.limit_at(point.factor).units
+  }
+
+  claim if report.verdict(place) returns verdict {
+    if is_good { verdict is not :fail } else { verdict is not :pass }
+  }
 }
