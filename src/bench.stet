@@ -1,5 +1,7 @@
 // The bench as its callers see it. It works the rig only through the rig's own methods, so all of
 // the rig's rules hold whatever it does.
+part time_steps
+
 import shared_state { Visitor }
 import ./history { History, Outcome }
 import ./load { Load }
@@ -116,6 +118,7 @@ pub fn Bench.start_test(edit self) -> Int {
 pub fn Bench.advance(edit self, elapsed: Seconds) {
   claim succeeds
   claim terminates
+  claim leads_to(old self, elapsed, self)
   claim @has_gone_on_from(old self)
   claim if old @sequence is none {
     @rig.source.has_advanced(old @rig.source, elapsed) and @rig.has_run_for(old @rig, elapsed)
@@ -125,6 +128,10 @@ pub fn Bench.advance(edit self, elapsed: Seconds) {
   while @is_testing() and @rig.progress() is some(run) and run.time_left <= left {
     decreases @most_runs_left()
     invariant @has_gone_on_from(old self)
+    invariant every end: Bench {
+      if leads_to(self, left, end) { leads_to(old self, elapsed, end) }
+    }
+
     invariant if old @sequence is none { identical(self, old self) and left == elapsed }
     invariant @rig.keeps_results_of(old @rig) and @keeps_reports_of(old self)
     invariant @rig.has_same_row_as(old @rig) and @plan == old @plan
