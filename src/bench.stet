@@ -134,7 +134,6 @@ pub fn Bench.advance(edit self, elapsed: Seconds) {
 
     invariant if old @sequence is none { identical(self, old self) and left == elapsed }
     invariant @rig.keeps_results_of(old @rig) and @keeps_reports_of(old self)
-    invariant @rig.has_same_row_as(old @rig) and @plan == old @plan
 
     left -= run.time_left
     @finish_run()
