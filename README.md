@@ -1,6 +1,6 @@
 # Meter Calibration Bench
 
-A simulated bench for a lab's scripts to practice on. It drives a row of made-up electricity meters at the load that you set, counts each one's flashes against a finer reference, and reports its error, the counting uncertainty and a verdict.
+A simulated bench for a lab's scripts to practice on. It drives a row of made-up electricity meters at the load that you set, counts each one's flashes against a finer reference, and reports its error, the counting uncertainty and a verdict. It can also take the row through a whole plan of loads.
 
     stet build
     tmp/main --listen 127.0.0.1:5025 --speed 0 --seed 1
@@ -23,9 +23,39 @@ prints
     serial=A flashes=3 counts=2990 error=0.3344 uncertainty=0.0337 limit=1.0000 verdict=pass
     serial=B flashes=12 counts=3742 error=0.2138 uncertainty=0.0269 limit=0.5000 verdict=pass
 
-All callers share one bench, with no sign-in. A run carries on if its caller disconnects. Nothing is saved when the server stops.
+All callers share one bench, with no sign-in. A run or a test carries on if its caller disconnects. Nothing is saved when the server stops.
 
-Give the server 128 MB, since its results can take 45 MB and its callers half of the whole. With less, a crowd may get callers disconnected, and once results fill the memory, `RUN` gets `ERR no_memory` until a restart.
+Give the server 192 MB, since its results and reports can take 70 MB and its callers half of the whole. With less, a crowd may get callers disconnected, and once results fill the memory, `RUN` and `TEST` get `ERR no_memory` until a restart.
+
+## A whole test plan
+
+On a fresh server with `--speed 0 --seed 7`, this tests three meters at three points, with a wider limit at the light load:
+
+    exec 3<>/dev/tcp/127.0.0.1/5025
+    printf '%s\n' 'CONNECT B 1000 60 1' 'CONNECT D 1000 60 1' 'CONNECT F 1000 60 1' \
+      'POINT 230 5 0' 'POINT 230 0.25 0 1.5' 'POINT 230 5 60' \
+      TEST 'SKIP 70' STATUS 'SKIP 1000' 'REPORT 1' 'REPORT 1 F' >&3
+    head -n 18 <&3 | grep -vx OK
+
+prints
+
+    OK point=1
+    OK point=2
+    OK point=3
+    OK test=1 points=3
+    OK output=steady voltage=230.000 current=0.250 phase=0.000 power=57.500000 reference=20908 run=3 remaining=213.380 test=1 point=2
+    OK points=3 lines=3
+    serial=B verdict=pass failed=none unsure=none
+    serial=D verdict=fail failed=1 unsure=none
+    serial=F verdict=fail failed=3 unsure=none
+    OK serial=F verdict=fail lines=3
+    point=1 run=2 voltage=230.000 current=5.000 phase=0.000 error=0.9655 uncertainty=0.0065 limit=1.0000 verdict=pass
+    point=2 run=3 voltage=230.000 current=0.250 phase=0.000 error=1.1804 uncertainty=0.0343 limit=1.5000 verdict=pass
+    point=3 run=4 voltage=230.000 current=5.000 phase=60.000 error=1.1804 uncertainty=0.0343 limit=1.0000 verdict=fail
+
+A meter's limit at a point is its own limit times the point's factor, rounded down to four places. At each point, the test sets the whole load and makes an ordinary numbered run, for a tenth of those limits. While some meter has had only `unsure` there, the row runs again, for a hundredth and lastly a thousandth, rounded down but never below 0.0002. A meter's reading for the point is its first that isn't `unsure`, or else its last. Its verdict is `fail` if it failed any point, else `unsure` if it stayed unsure at any, and else `pass`.
+
+During a test, `VOLTAGE`, `CURRENT`, `PHASE`, `RUN`, `TEST`, `POINT` and `PLAN CLEAR` get `ERR busy`. However a test ends, the output goes off and the load is zeroed.
 
 ## Commands
 
@@ -38,13 +68,17 @@ A command is one line. Its reply is `OK` with any `name=value` fields, or `ERR`,
 | `METERS` | Lists the row, with every flash that each meter has given. |
 | `VOLTAGE volts`, `CURRENT amps` | Sets one, from 0 to 1000. It's refused during a run. |
 | `PHASE degrees` | Sets how far the current lags, from -360 to 360. It's refused during a run. |
-| `OUTPUT ON`, `OUTPUT OFF` | Switches the source. Turning it off aborts a run. |
-| `RUN [uncertainty]` | Tests the whole row, and replies with the run's number and its length in seconds. It runs long enough for that uncertainty in percent (0.0002 to 10), or else for a tenth of each meter's limit. |
-| `STATUS` | Shows the output (`off`, `settling` or `steady`), the load, the watts, the reference's count, and the run with its remaining seconds, or `run=none`. |
-| `RESULT number` | Reports a finished run. |
-| `ABORT` | Ends the run in progress, if any, with no result. |
+| `OUTPUT ON`, `OUTPUT OFF` | Switches the source. Turning it off aborts a run or a test. |
+| `RUN [uncertainty]` | Measures the whole row, and replies with the run's number and its length in seconds. It runs long enough for that uncertainty in percent (0.0002 to 10), or else for a tenth of each meter's limit. |
+| `STATUS` | Shows the output (`off`, `settling` or `steady`), the load, the watts, the reference's count, and the run with its remaining seconds, or `run=none`. During a test, it ends with `test=N point=K`. |
+| `RESULT number` | Reports a finished run. A test's run has its point's limits. |
+| `ABORT` | Ends the run in progress, if any, with no result, and its test with no report. |
 | `SKIP seconds` | Moves the bench's clock forward, by up to 1000000000. |
-| `RESET` | Aborts, turns the output off, zeroes the load and empties the row. Results are kept. |
+| `RESET` | Aborts, turns the output off, zeroes the load and empties the row and the plan. Results and reports are kept. |
+| `POINT volts amps degrees [factor]` | Adds a point to the plan, which holds 32. Its load needs some power, and has to be within the row's ratings. The factor is 0.5 to 5, and 1 by default. |
+| `PLAN`, `PLAN CLEAR` | Lists the points, or removes them all. |
+| `TEST` | Turns the output on, takes the row through the plan, and replies at once with the test's number. |
+| `REPORT number [serial]` | Gives each meter's verdict in a finished test, or one meter's reading at each point. The last 10 tests to end are kept, counting aborted ones. |
 
 ## How it measures
 
@@ -58,7 +92,7 @@ A meter's hidden error varies with the current, the phase and the voltage, and i
 
 ## What's proved, and what's tested
 
-These are proved of the bench, for any order of commands:
+These are proved of the bench, for any order of commands. What they say of runs goes for a test's runs too, with the point's limits.
 - The source settles for 2 seconds after it's turned on or changed, and while it stays on, only time shortens that. A result counts only flashes that its meter really gives, and none that comes while the source is settling or before the run starts.
 - A meter passes exactly when its error plus the uncertainty is inside its limit, and fails exactly when its error minus the uncertainty reaches it.
 - The current is never above a connected meter's rating. Between runs, any load within the ratings is accepted. With the output off, so is any new meter that can take the current, until the row has 256.
@@ -66,16 +100,20 @@ These are proved of the bench, for any order of commands:
 - Between runs, the bench starts one whenever it has a meter, the output is on, the voltage and current are above zero, and the phase isn't a right angle. The run is long enough to give every meter a reading with the uncertainty that was asked for, or better.
 - The output stays on, at one load, for as long as a run lasts. Only time finishes a run, exactly when its length is up, and every flash that it counts has come by then.
 - The last 1,000 runs are kept. The bench has each one's report under its number, unchanged, and a run that's aborted or unfinished has none.
-- A refused command changes nothing. Only its own command or `RESET` changes a setting, the output or the row, and a connected meter keeps its nameplate and its flaws. An abort ends just the run, and a reset clears the run, the row, the output and the whole load.
+- A refused command changes nothing. Only its own command or `RESET` changes the row or the plan, and only those or a test change a setting or the output. A connected meter keeps its nameplate and its flaws. Outside a test, an abort ends just the run. A reset clears the test, the run, the row, the plan, the output and the whole load.
+- A finished test's report has every point of its plan and every meter of its row. A meter passes the test only if it passed every point, against that point's limit. One that's bad at any point never passes, and one that's good at them all never fails.
+- A test gives the same report, and leaves the same bench, whether its time passes in one step or in many.
+- Between runs, a test starts whenever there's a meter and a point, and no point is above a rating. Nothing refuses its runs. It repeats a point just while some meter has had only `unsure` there, and at most twice. However it ends, the output is off and the load is zero.
+- The last 10 tests are kept. The bench has each one's report under its number, unchanged, and a test that's aborted or unfinished has none.
 
-The proofs start at a command that has been parsed and has passed the check on memory. They cover what it does to the bench, but not what goes into its reply, or that nothing but the bench refuses it. They take the size of a load's power and a meter's hidden error to be whatever the formulas for those give. So these are only tested:
-- **The numbers that you read.** The text of results is held to the rules above, on generated meters, loads and seeds, and to the flashes that a watcher of `METERS` sees.
-- **Commands and the clock.** Parsing has examples at the ends of each range. Generated commands and pauses are compared with a plain model of the bench, which covers what each command asks of the bench, its refusals, `STATUS` and `METERS`.
+The proofs start at a command that has been parsed and has passed the check on memory. They cover what it does to the bench, but not what goes into its reply, or that nothing refuses it on its way to those rules. They take the size of a load's power and a meter's hidden error to be whatever the formulas for those give. So these are only tested:
+- **The numbers that you read.** The text of results and reports is held to the rules above, on generated meters, loads, plans and seeds, and to the flashes that a watcher of `METERS` sees.
+- **Commands and the clock.** Parsing has examples at the ends of each range. Generated commands and pauses are compared with a plain model of the bench, which covers what each command asks of the bench, its refusals, `STATUS`, `METERS`, and that each of a test's runs starts as the one before ends.
 - **The formulas** for power and hidden errors, and that a seed decides its meters.
-- **The server.** Its options, racing callers, its time limits, long lines and `ERR crowded` are tested on a simulated network, and a crowd and a shortage of memory on the built program.
+- **The server.** Its options, racing callers, its time limits, long lines and `ERR crowded` are tested on a simulated network, and a crowd and a shortage of memory on the built program. That includes whether a test that starts has the memory to end.
 
-That no number overflows or leaves its range is checked at run time, and tested with a full row at the smallest and largest loads. The proofs say nothing of a command that fails such a check.
+That no number overflows or leaves its range is checked at run time, and tested with a full row, and a full plan, at the smallest and largest loads. The proofs say nothing of a command that fails such a check.
 
 ## The code
 
-In src/, a line goes through talk, protocol, state and commands to rig, which has the rules. Below that, source, meter, flaws and reference simulate the hardware, and timing, run and reading do the measuring.
+In src/, a line goes through talk, protocol, state and commands to bench, which has the plan and runs tests, with sequence and test_report. It drives rig, which has the rules for the source, the row and each run. Below that, source, meter, flaws and reference simulate the hardware, and timing, run and reading do the measuring. time_steps is only a proof.
