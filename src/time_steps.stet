@@ -32,6 +32,7 @@ spec fn leads_to(start: Bench, time: Seconds, end: Bench) -> Bool {
   }
 }
 
+// These two let a claim name a step of `advance`. To a proof, each is none if that step panics.
 fn after_run(bench: Bench) -> Bench? {
   var next = copy bench
   next.finish_run() catch _ { return none }
@@ -44,6 +45,7 @@ fn after_wait(start: Rig, time: Seconds) -> Rig? {
   next
 }
 
+// The run in progress ends in the first step, in the second, or in neither.
 proof fn steps_join(
   start: Bench,
   first: Seconds,
