@@ -1,5 +1,8 @@
 # Notes
 
+## Open questions
+- What should `NEXT` do during a point's first run, when no meter has a reading there yet? We move on, and report every meter as `unsure` at that point, with `run=none error=none uncertainty=none`. So by rule 7, no meter passes that test. We could refuse `NEXT` until the first run ends, but then only an abort would get past a slow first run.
+
 ## Rules that must always hold
 1. A flash that comes while the source is settling never counts toward my result.
 2. My meter passes only when its error plus the uncertainty is inside its limit.
@@ -12,19 +15,21 @@
 9. Every rule that holds for my own runs holds for a test's runs.
 10. A test that starts is able to end.
 11. A kept report never changes.
+12. Nothing from a run that `NEXT` cut short appears in a result or a report.
+13. `NEXT` never changes a reading that my meter has already passed or failed.
 
 ## Other rules
 - A meter whose rating is below the set current can't be connected, even with the output off.
 - Meters and the reference count energy in either direction, so any phase can be tested but a right angle, which has no active power.
 - Power is rounded to the nearest microwatt, but a load that has any gives at least one.
 - While it settles, the source gives half its power. `METERS` and `STATUS` show those flashes and counts.
-- Repeating a setting doesn't make the source settle again. Nor does a test's point whose load the source is already giving.
+- Repeating a setting doesn't make the source settle again. Nor does a test's point whose load the source is already giving, though after `NEXT` it waits for any settling that's left.
 - A run is never refused for its length, though one at a tiny load can take years of bench time.
 - Commands, `ON`, `OFF` and `CLEAR` may be in any case, and any other word after `OUTPUT` or `PLAN` gets `ERR value`. A serial is 1 to 64 ASCII letters, digits, `-` and `_`, and its case matters.
 - Percentages have up to four decimal places, and volts, amps, degrees, seconds and factors up to three. A finer number is refused, and not rounded.
 - The row holds 256 meters, and the last 1,000 runs are kept, counting aborted ones.
 - The plan can be changed during a run that isn't a test's. It doesn't stop a weak meter from being connected, though `TEST` is then refused.
-- No result or report is dropped early to make room. `RUN` and `TEST` get `no_memory` ahead of their other refusals, except during a test, when they get `busy`. `TEST` needs room for three runs at every point.
+- No result or report is dropped early to make room. `RUN` and `TEST` get `no_memory` ahead of their other refusals, except during a test, when they get `busy`. `TEST` needs room for three runs at every point, so `NEXT` never gets `no_memory`.
 - A blank line gets no reply. A line of over 1,024 bytes gets `ERR too_long`, a caller that there's no room for gets `ERR crowded`, and both are disconnected. So is a caller that's silent for a day, or for a minute partway through a line.
 - A caller whose unread replies have backed up for a minute is disconnected, and the rest of its commands don't run.
 - When there's no room, a caller that has yet to send its first line, or has spent over a minute on one, can lose its place to a new one. An idle one that has sent a line keeps its place.
