@@ -206,6 +206,11 @@ fn meter_report(report: TestReport, serial: Serial) -> Text {
 
 fn finding_line(number: Int, report: PointReport, place: Size) -> Text {
   finding = report.findings[place]
-  "point={number} run={finding.run} {load_fields(report.point.load)}"
-    + " {verdict_fields(finding.reading, report.point.factor)}"
+  Point { load, factor } = report.point
+  match finding {
+    :measured(run, reading) =>
+      "point={number} run={run} {load_fields(load)} {verdict_fields(reading, factor)}"
+    :unmeasured(plate) => "point={number} run=none {load_fields(load)} error=none uncertainty=none"
+      + " limit={plate.limit_at(factor)} verdict={finding.verdict(factor).name}"
+  }
 }

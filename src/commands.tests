@@ -408,6 +408,17 @@ test "a failure outweighs a doubt, and a doubt outweighs a pass" {
   expect bench.send("CONNECT P17 1000 60 1\nTEST\nSKIP 10000\nREPORT 1").ends_with(outcome)
 }
 
+test "a meter with no reading at a point is unsure there" {
+  plate = Nameplate { serial: "A", constant: 1000, rating: 60, limit: 2 }
+  point = Point { load: Load { voltage: 230, current: 5 }, factor: 1.5 }
+  report = TestReport { points: [Frozen.of(PointReport { point, findings: [:unmeasured(plate)] })] }
+  expect row_report(report) == "OK points=1 lines=1\nserial=A verdict=unsure failed=none unsure=1"
+  expect meter_report(report, "A") == """
+    OK serial=A verdict=unsure lines=1
+    point=1 run=none voltage=230.000 current=5.000 phase=0.000 error=none uncertainty=none limit=3.0000 verdict=unsure
+    """
+}
+
 test "a point's limit is rounded down, and then so is its target" {
   var bench = Bench(7)
   reply = bench.send("CONNECT B 1000 60 0.0199\nPOINT 230 5 0 0.5\nTEST\nSTATUS")

@@ -23,7 +23,7 @@ pub fn Sequence.record(edit self, number: Int, run: Report) {
     if @findings.get(place) is some(earlier) and not earlier.is_unsure(run.factor) {
       earlier
     } else {
-      Finding { run: number, reading: run.readings[place] }
+      Finding.measured(number, run.readings[place])
     }
   })
 
@@ -56,7 +56,7 @@ spec fn Sequence.has_recorded(self, earlier: Sequence, number: Int, run: Report)
     if earlier.findings.get(place) is some(first) and not first.is_unsure(run.factor) {
       finding == first
     } else {
-      finding.run == number and finding.reading == run.readings[place]
+      finding == :measured(number, run.readings[place])
     }
   }
 

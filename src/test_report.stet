@@ -1,17 +1,33 @@
 // What a test found. It has its own copy of all that it shows, so it outlasts the row, the plan and
 // the runs.
+import ./load { Load }
 import ./meter { Meter }
-import ./nameplate { Factor, Serial }
+import ./nameplate { Factor, Nameplate, Serial }
 import ./point { Point }
 import ./reading { Reading, Verdict }
 
-// The reading that stands for a meter at a point, and the number of the run that gave it.
-pub data Finding { run: Int, reading: Reading }
+// The reading that stands for a meter at a point, and the number of the run that gave it. A meter
+// is unmeasured at a point that the test left before any run there had finished.
+pub type Finding = measured(run: Int, reading: Reading) | unmeasured(Nameplate)
+
+pub fn Finding.plate(self) -> read Nameplate {
+  match self {
+    :measured(_, reading) => reading.plate
+    :unmeasured(plate) => plate
+  }
+}
+
+pub fn Finding.verdict(self, factor: Factor) -> Verdict {
+  match self {
+    :measured(_, reading) => reading.verdict(factor)
+    :unmeasured(_) => :unsure
+  }
+}
 
 pub fn Finding.is_unsure(self, factor: Factor) -> Bool {
-  claim result == (@reading.verdict(factor) is not :pass | :fail)
+  claim result == not (self is :measured(_, reading) and reading.verdict(factor) is :pass | :fail)
 
-  @reading.verdict(factor) is :unsure
+  @verdict(factor) is :unsure
 }
 
 // The findings are in row order.
@@ -22,12 +38,10 @@ pub data TestReport { points: List<Frozen<PointReport>> = [] }
 
 // The meters that were tested. A meter's place is its position in this list.
 pub fn TestReport.serials(self) -> List<Serial> {
-  @points[0].findings.map(finding => finding.reading.plate.serial)
+  @points[0].findings.map(finding => finding.plate().serial)
 }
 
-pub fn PointReport.verdict(self, place: Size) -> Verdict {
-  @findings[place].reading.verdict(@point.factor)
-}
+pub fn PointReport.verdict(self, place: Size) -> Verdict { @findings[place].verdict(@point.factor) }
 
 pub fn TestReport.verdict(self, place: Size) -> Verdict {
   require every point in @points { place < point.findings.size }
@@ -50,10 +64,17 @@ pub fn TestReport.points_with(self, place: Size, verdict: Verdict) -> List<Int> 
 
 // ## For claims
 
+spec fn Finding.is_true_of(self, meter: Meter, load: Load) -> Bool {
+  match self {
+    :measured(_, reading) => reading.is_true_of(meter, load)
+    :unmeasured(plate) => plate == meter.plate
+  }
+}
+
 // Each meter has a finding, which is true of it at this point's load.
 pub spec fn are_true_of(findings: [Finding], meters: [Meter], point: Point) -> Bool {
   findings.size == meters.size
-    and every i, meter in meters { findings[i].reading.is_true_of(meter, point.load) }
+    and every i, meter in meters { findings[i].is_true_of(meter, point.load) }
 }
 
 // As far as it goes, it has the plan's points in order, and is true of the row at each.
@@ -76,9 +97,9 @@ pub proof fn test_verdicts_are_deserved(
   // A meter passes only if its reading at every point of the plan is inside that point's limit.
   claim if report.verdict(place) returns :pass {
     every i, point in plan {
-      reading = report.points[i].findings[place].reading
-      reading.error.units.abs() + reading.uncertainty.units
-        < meter.plate.limit_at(point.factor).units
+      report.points[i].findings[place] is :measured(_, reading)
+        and reading.error.units.abs() + reading.uncertainty.units
+          < meter.plate.limit_at(point.factor).units
     }
   }
 
