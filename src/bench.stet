@@ -114,6 +114,14 @@ pub fn Bench.start_test(edit self) -> Int {
   @history.next_number
 }
 
+// Aborts the test's run in progress, and goes on from its point with the readings so far.
+pub fn Bench.leave_point(edit self) {
+  var sequence = @sequence.take() else fail Refusal.not_testing
+  @rig.abort()
+  sequence.leave_point(@plan[sequence.points_done()], @rig.meters)
+  @go_on_with(sequence)
+}
+
 // Time stops at the end of each of a test's runs, so that the next one starts at that instant.
 pub fn Bench.advance(edit self, elapsed: Seconds) {
   claim succeeds
@@ -179,6 +187,10 @@ fn Bench.finish_run(edit self) {
 
   // Without this step, the proof takes a minute.
   prove sequence.report.is_true_of(@rig.meters, @plan)
+  @go_on_with(sequence)
+}
+
+fn Bench.go_on_with(edit self, take sequence: Sequence) {
   if sequence.points_done() < @plan.size {
     @start_next_run(sequence)
   } else {

@@ -17,9 +17,10 @@ pub fn carry_out(edit bench: Bench, command: Command) -> Text {
   // A command that's refused changes nothing.
   claim if fails { identical(bench, old bench) }
 
-  // A test sets the source and starts runs by itself. Bench.start_test and Bench.advance say how.
+  // A test sets the source and starts runs by itself. Bench.start_test, Bench.advance and
+  // Bench.leave_point say how.
   spec was_testing = (old bench).is_testing()
-  spec moves_test = command is :test or (was_testing and command is :skip(_))
+  spec moves_test = command is :test or (was_testing and command is :skip(_) | :next)
   spec aborts_test = was_testing and command is :abort | :reset | :output(false)
 
   // Each command changes only what it's for.
@@ -79,7 +80,7 @@ pub fn carry_out(edit bench: Bench, command: Command) -> Text {
   claim if succeeds {
     match command {
       :test => bench.has_started_test(old bench)
-      :skip(_) => bench.has_gone_on_from(old bench)
+      :skip(_) | :next => bench.has_gone_on_from(old bench)
       :abort | :reset | :output(false) => bench.has_aborted_any_test_of(old bench)
       else => bench.has_same_tests_as(old bench)
     }
@@ -122,6 +123,7 @@ pub fn carry_out(edit bench: Bench, command: Command) -> Text {
       number = bench.start_test()
       return "OK test={number} points={bench.plan.size}"
     }
+    :next => bench.leave_point()
     :report(number) => return row_report(bench.test_report(number))
     :meter_report(number, serial) => return meter_report(bench.test_report(number), serial)
   }

@@ -445,6 +445,123 @@ test "a report outlasts its row, its plan and its runs, until ten more tests hav
   expect bench.send("REPORT 1") fails :no_test
 }
 
+// ## Moving a test on
+
+test "NEXT aborts the run, keeps the readings so far and starts the next point" {
+  var bench = planned_bench()
+  expect bench.send("TEST\nSKIP 20\nNEXT") == "OK"
+  expect bench.send("STATUS")
+    == "OK output=settling voltage=230.000 current=0.250 phase=0.000 power=28.750000"
+      + " reference=6069 run=3 remaining=217.061 test=1 point=2"
+  expect bench.send("RESULT 1").count("\nserial=") == 3
+  expect bench.send("RESULT 2") fails :aborted
+  expect field(bench.send("SKIP 1000\nPLAN"), "lines") == "3"
+  expect bench.send("REPORT 1") == """
+    OK points=3 lines=3
+    serial=B verdict=pass failed=none unsure=none
+    serial=D verdict=fail failed=1 unsure=none
+    serial=F verdict=fail failed=3 unsure=1
+    """
+  expect bench.send("REPORT 1 F") == """
+    OK serial=F verdict=fail lines=3
+    point=1 run=1 voltage=230.000 current=5.000 phase=0.000 error=0.9591 uncertainty=0.0511 limit=1.0000 verdict=unsure
+    point=2 run=3 voltage=230.000 current=0.250 phase=0.000 error=1.1804 uncertainty=0.0343 limit=1.5000 verdict=pass
+    point=3 run=4 voltage=230.000 current=5.000 phase=60.000 error=1.2146 uncertainty=0.0343 limit=1.0000 verdict=fail
+    """
+}
+
+test "NEXT at the last point ends the test, with its report" {
+  var bench = Bench(7)
+  for serial in ["B", "F", "P17"] { _ = bench.send("CONNECT {serial} 1000 60 1") }
+  expect bench.send("POINT 230 5 0\nTEST\nSKIP 100\nnext") == "OK"
+  expect bench.send("STATUS") == "{switched_off} reference=31625 run=none"
+  expect bench.send("RESULT 3") fails :aborted
+  for (serial, run, error, verdict) in [
+    ("B", "1", "-0.3653", "pass"),
+    ("F", "2", "0.9655", "pass"),
+    ("P17", "2", "-1.0032", "unsure"),
+  ] {
+    line = bench.send("REPORT 1 {serial}").lines()[1]
+    expect field(line, "run") == run and field(line, "error") == error
+    expect field(line, "verdict") == verdict
+  }
+
+  expect field(bench.send("REPORT 1 P17"), "uncertainty") == "0.0067"
+
+  before = bench.send("REPORT 1") + bench.send("REPORT 1 P17")
+  expect bench.send("NEXT") fails :not_testing
+  expect bench.send("REPORT 1") + bench.send("REPORT 1 P17") == before
+}
+
+test "NEXT to a point at the same load doesn't settle again" {
+  var bench = Bench(7)
+  _ = bench.send("CONNECT P17 1000 60 1\nPOINT 230 5 0\nPOINT 230 5 0 1.5")
+  reply = bench.send("TEST\nSKIP 14.219\nNEXT\nSTATUS")
+  expect field(reply, "output") == "steady"
+  expect reply.ends_with(" run=3 remaining=10.754 test=1 point=2")
+  expect bench.send("SKIP 10.754\nREPORT 1").lines()[1]
+    == "serial=P17 verdict=unsure failed=none unsure=1"
+}
+
+test "NEXT to a point at the same load still waits for the settling that's left" {
+  var bench = Bench(7)
+  _ = bench.send("CONNECT B 1000 60 1\nPOINT 230 5 0\nPOINT 230 5 0")
+  reply = bench.send("TEST\nSKIP 0.5\nNEXT\nSTATUS")
+  expect field(reply, "output") == "settling"
+  expect reply.ends_with(" run=2 remaining=13.719 test=1 point=2")
+}
+
+test "the point after a NEXT has its own repeats" {
+  var bench = Bench(7)
+  _ = bench.send("CONNECT F 1000 60 1\nPOINT 230 5 0\nPOINT 230 5 0")
+  expect bench.send("TEST\nSKIP 14.219\nNEXT\nSTATUS")
+    .ends_with(" run=3 remaining=12.219 test=1 point=2")
+  expect bench.send("SKIP 1000\nREPORT 1 F") == """
+    OK serial=F verdict=unsure lines=2
+    point=1 run=1 voltage=230.000 current=5.000 phase=0.000 error=0.9591 uncertainty=0.0511 limit=1.0000 verdict=unsure
+    point=2 run=4 voltage=230.000 current=5.000 phase=0.000 error=0.9655 uncertainty=0.0065 limit=1.0000 verdict=pass
+    """
+}
+
+test "NEXT is refused outside a test, and a caller's own run carries on" {
+  var bench = Bench(7)
+  expect bench.send("NEXT") fails :not_testing
+  expect bench.send("NEXT 2") fails :arguments
+  _ = bench.send("CONNECT B 1000 60 1\nVOLTAGE 230\nCURRENT 5\nOUTPUT ON\nRUN")
+  expect bench.send("NEXT") fails :not_testing
+  expect bench.send("STATUS").ends_with(" run=1 remaining=14.219")
+}
+
+test "NEXT in a point's first run leaves no reading there, so no meter passes that test" {
+  var bench = planned_bench()
+
+  // The second point's run has just started, is settling, is counting, or has a millisecond to go.
+  time = each("66.319", "67", "100", "283.379")
+  expect bench.send("TEST\nSKIP {time}\nNEXT") == "OK"
+  expect bench.send("SKIP 1000\nRESULT 3") fails :aborted
+  expect bench.send("REPORT 1").lines()[1..3]
+    == ["serial=B verdict=unsure failed=none unsure=2", "serial=D verdict=fail failed=1 unsure=2"]
+  expect bench.send("REPORT 1 F").lines()[2]
+    == "point=2 run=none voltage=230.000 current=0.250 phase=0.000 error=none uncertainty=none"
+      + " limit=1.5000 verdict=unsure"
+
+  // A later test takes every point again.
+  expect bench.send("TEST\nSKIP 1000\nREPORT 2").lines()[1]
+    == "serial=B verdict=pass failed=none unsure=none"
+}
+
+test "a test with no finished run still reports every meter at every point" {
+  var bench = planned_bench()
+  expect bench.send("TEST\nNEXT\nNEXT\nNEXT\nSTATUS") == "{switched_off} reference=0 run=none"
+  expect bench.send("RESET\nREPORT 1") == """
+    OK points=3 lines=3
+    serial=B verdict=unsure failed=none unsure=1,2,3
+    serial=D verdict=unsure failed=none unsure=1,2,3
+    serial=F verdict=unsure failed=none unsure=1,2,3
+    """
+  expect bench.send("REPORT 1 D").count(" run=none ") == 3
+}
+
 // ## A technician who counts by eye
 
 data Glance { flashes: Int, reference: Int, is_settling: Bool, is_running: Bool }

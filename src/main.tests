@@ -152,6 +152,27 @@ test "only one of the callers who start a test at once gets it, with the plan as
   })
 }
 
+test "any caller can move a test on, and each of those who race moves it by one point"
+    with scenarios {
+  with_server(() => {
+    _ = send("a", "{slow_plan}TEST\n")
+    replies = simulate(only: [], () => tasks.map_index(4, i => send("caller-{i}", "next\n")))
+    expect replies.sorted() == ["ERR not_testing no test is in progress\n", "OK\n", "OK\n", "OK\n"]
+    expect send("a", "REPORT 1\n")
+      == "OK points=3 lines=1\nserial=A verdict=unsure failed=none unsure=1,2,3\n"
+  })
+}
+
+test "NEXT is too late for a test that the clock has ended" with scenarios {
+  with_server(1000, () => {
+    _ = send("a", "{slow_plan}TEST\n")
+    wait(1h)
+    expect send("a", "NEXT\n").starts_with("ERR not_testing ")
+    report = send("a", "REPORT 1 A\n")
+    expect report.starts_with("OK serial=A ") and not report.contains("run=none")
+  })
+}
+
 test "a report is refused for its test before its meter" with scenarios {
   with_server(() => {
     _ = send("a", "{slow_plan}TEST\nSKIP 3600000\nTEST\nABORT\nTEST\n")

@@ -27,6 +27,7 @@ pub type Command =
   | plan
   | clear_plan
   | test
+  | next
   | report(number: Int)
   | meter_report(number: Int, serial: Serial)
 
@@ -47,6 +48,7 @@ type Verb =
   | point
   | plan
   | test
+  | next
   | report
 
 pub fn parse(line: Str) -> Command fails Refusal {
@@ -81,6 +83,7 @@ pub fn parse(line: Str) -> Command fails Refusal {
     (:plan, []) => :plan
     (:plan, [word]) => if word.lower_ascii() == "clear" { :clear_plan } else { fail Refusal.value }
     (:test, []) => :test
+    (:next, []) => :next
     (:report, [number]) => :report(parse_whole(number))
     (:report, [number, serial]) => :meter_report(parse_whole(number), parse_serial(serial))
     else => fail Refusal.arguments

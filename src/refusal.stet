@@ -18,6 +18,7 @@ pub table Refusal | explanation: Str {
   aborted         | "that run was aborted"
   plan_full       | "the plan has no room for another point"
   plan_empty      | "the plan has no points"
+  not_testing     | "no test is in progress"
   no_test         | "there is no such test, or it's too old"
   test_running    | "that test hasn't finished"
   test_aborted    | "that test was aborted"

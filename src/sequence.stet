@@ -32,11 +32,23 @@ pub fn Sequence.record(edit self, number: Int, run: Report) {
     @share = share
     @findings = findings
   } else {
-    point = Point { load: run.load, factor: run.factor }
-    @report.points.push(Frozen.of(PointReport { point, findings }))
-    @share = :tenth
-    @findings = []
+    @finish_point(Point { load: run.load, factor: run.factor }, findings)
   }
+}
+
+// Moves on to the next point, with what the finished runs have found at this one.
+pub fn Sequence.leave_point(edit self, point: Point, meters: [Meter]) {
+  if @findings.is_empty() {
+    @finish_point(point, meters.map(meter => Finding.unmeasured(meter.plate)))
+  } else {
+    @finish_point(point, @findings)
+  }
+}
+
+fn Sequence.finish_point(edit self, point: Point, take findings: List<Finding>) {
+  @report.points.push(Frozen.of(PointReport { point, findings }))
+  @share = :tenth
+  @findings = []
 }
 
 table finer_than(share: Share) -> Share? {
