@@ -733,6 +733,17 @@ fn Bench.watch_run(edit self, cut: u8) -> (Int, List<Text>) {
   (run, @send("RESULT {run}").lines()[1..].map(line => "{line}"))
 }
 
+// How many runs a caller waits for at a point. It sends NEXT partway through any further one.
+type Patience = Int where 0 <= it <= 3
+
+fn Bench.cut_run_short(edit self, cut: u8) {
+  status = @send("STATUS")
+  remaining = Thousandths.read(field(status, "remaining")) else panic("not a time")
+  @advance(remaining.div(256, :down) * Int(cut))
+  expect @send("NEXT") == "OK"
+  expect @send("RESULT {field(status, "run")}") fails :aborted
+}
+
 // Audits each run at the test's present point. Returns what each meter's report should say of it.
 fn Bench.audited_point(
   edit self,
@@ -740,19 +751,28 @@ fn Bench.audited_point(
   row: [Nameplate],
   point: Point,
   cut: u8,
+  patience: Patience,
 ) -> List<Text> {
   load = point.load
-  var findings: List<Text> = row.map(_ => "unsure")
-  for divisor in [10, 100, 1000] {
+  settings = "voltage={load.voltage} current={load.current} phase={load.phase}"
+  limits = row.map(plate => plate.limit.units * point.factor.units / 1000)
+  var findings = limits.map(limit => {
+    "run=none {settings} error=none uncertainty=none limit={Percent.units(limit)} verdict=unsure"
+  })
+
+  for runs_done, divisor in [10, 100, 1000] {
     if not findings.any(finding => finding.ends_with("unsure")) { break }
+    if runs_done == patience {
+      @cut_run_short(cut)
+      break
+    }
+
     (run, lines) = @watch_run(cut)
     for i, plate in row {
-      limit = plate.limit.units * point.factor.units / 1000
       truth = true_error(plate, bench_seed, load)
-      audit_line(lines[i], plate, truth, limit, max(2, limit / divisor))
+      audit_line(lines[i], plate, truth, limits[i], max(2, limits[i] / divisor))
       if findings[i].ends_with("unsure") {
-        findings[i] = "run={run} voltage={load.voltage} current={load.current} phase={load.phase} "
-          + lines[i].words().list()[3..].join(" ")
+        findings[i] = "run={run} {settings} " + lines[i].words().list()[3..].join(" ")
       }
     }
   }
@@ -763,7 +783,13 @@ fn Bench.audited_point(
 type Plates = List<Nameplate> where 1 <= it.size <= 8
 type Points = List<Point> where 1 <= it.size <= 6
 
-fn audit_test(bench_seed: Int, plates: [Nameplate], points: [Point], cut: u8) {
+fn audit_test(
+  bench_seed: Int,
+  plates: [Nameplate],
+  points: [Point],
+  cut: u8,
+  patience: fn(Size) -> Patience,
+) {
   var bench = Bench(bench_seed), plan = List<Point>()
   row = List.filled_by(plates.size, i => Nameplate { ..plates[i], serial: "M{i}" })
   for plate in row { bench.connect(plate) }
@@ -781,10 +807,15 @@ fn audit_test(bench_seed: Int, plates: [Nameplate], points: [Point], cut: u8) {
 
   if plan.is_empty() { return }
   _ = bench.send("TEST")
-  var hurried = copy bench
-  hurried.advance(9_000_000_000_000_000)
 
-  findings = plan.map(point => bench.audited_point(bench_seed, row, point, cut))
+  // The hurried bench takes all the time after the last NEXT in one step.
+  var hurried = copy bench, findings = List<List<Text>>()
+  for i, point in plan {
+    findings.push(bench.audited_point(bench_seed, row, point, cut, patience(i)))
+    if patience(i) < 3 { hurried = copy bench }
+  }
+
+  hurried.advance(9_000_000_000_000_000)
   for place, plate in row {
     reply = bench.send("REPORT 1 {plate.serial}")
     expect reply.lines().size == 1 + plan.size
@@ -803,7 +834,25 @@ test "a test's runs keep the rules, and give the same report in one step as in m
   points: Points,
   cut: u8,
 ) {
-  audit_test(bench_seed, plates, points, cut)
+  audit_test(bench_seed, plates, points, cut, _ => 3)
+}
+
+test "a report has just what the finished runs found, wherever NEXT is sent" (
+  bench_seed: Int,
+  plates: Plates,
+  points: Points,
+  cut: u8,
+  patience: [Patience; 6],
+) {
+  audit_test(bench_seed, plates, points, cut, i => patience[i])
+}
+
+// A small row seldom needs a third run, and this one needs it at each point.
+test "NEXT keeps the rules in each of a point's three runs" {
+  plates = List.filled(64, Nameplate { serial: "M", constant: 100_000, rating: 60, limit: 0.01 })
+  point = Point { load: Load { voltage: 230, current: 5 }, factor: 0.5 }
+  patience = [each(0..4), each(0..4)]
+  audit_test(seed, plates, [point, point], each(0, 255), i => patience[i])
 }
 
 test "a full plan keeps the rules at the smallest and largest loads" {
@@ -815,5 +864,5 @@ test "a full plan keeps the rules at the smallest and largest loads" {
     limit: if i < 2 { 10 } else { 0.01 },
   })
 
-  audit_test(seed, plates, List.filled(32, Point { load, factor: each(0.5, 5) }), 100)
+  audit_test(seed, plates, List.filled(32, Point { load, factor: each(0.5, 5) }), 100, _ => 3)
 }

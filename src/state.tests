@@ -41,6 +41,7 @@ type Step =
   | point(PlainPoint)
   | clear_plan
   | test
+  | next
 
 fn Step.line(self) -> Text {
   match self {
@@ -59,6 +60,7 @@ fn Step.line(self) -> Text {
       + " {Thousandths.units(point.factor)}"
     :clear_plan => "PLAN CLEAR"
     :test => "TEST"
+    :next => "NEXT"
   }
 }
 
@@ -118,6 +120,7 @@ fn PlainBench.objections(self, step: Step) -> List<Text> {
       ("plan_empty", @plan.is_empty()),
       ("overcurrent", @plan.any(point => @is_too_much(point.current))),
     ]
+    :next => [("not_testing", @test is none)]
     :output(_) | :abort | :reset | :skip(_) | :longest_skip => []
   }
 
@@ -152,6 +155,11 @@ fn PlainBench.apply(edit self, step: Step, reply: Str) {
     :point(point) => @plan.push(point)
     :clear_plan => @plan.clear()
     :test => return @start_point(PlainTest {})
+    :next => {
+      @run_ms = 0
+      @results.push("ERR aborted")
+      return @move_on(@test.take() else panic("a test is in progress"))
+    }
   }
 
   if @dials != before {
@@ -199,11 +207,13 @@ fn PlainBench.follow_test_run(edit self, take test: PlainTest) {
 
   if verdicts.has("unsure") and test.runs_at_point < 3 {
     @start_test_run(test)
-  } else if test.verdicts.size < @plan.size {
-    @start_point(test)
   } else {
-    @end_test(@report_of(test))
+    @move_on(test)
   }
+}
+
+fn PlainBench.move_on(edit self, take test: PlainTest) {
+  if test.verdicts.size < @plan.size { @start_point(test) } else { @end_test(@report_of(test)) }
 }
 
 fn PlainBench.report_of(self, test: PlainTest) -> Text {
