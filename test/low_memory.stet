@@ -100,6 +100,23 @@ fn try_tests(edit bench: Connection, megabytes: Int, speed: Int) {
   set_up_largest_test(edit bench)
 }
 
+// A test that's moved on from every point gets its report too, as other runs fill the memory.
+fn try_moving_on(edit bench: Connection) {
+  set_up_largest_test(edit bench)
+  for number in 1..=100 {
+    reply = ask(edit bench, "TEST")
+    if number > 1 and reply.starts_with("ERR no_memory ") { return }
+    if reply != "OK test={number} points=32" { panic("TEST: {reply}") }
+    expect_ok(edit bench, List.filled(32, "NEXT"))
+    expect_reports(edit bench, number)
+
+    expect_ok(edit bench, ["VOLTAGE 230", "CURRENT 5", "OUTPUT ON"])
+    for _ in 0..40 { expect_ok(edit bench, ["RUN", "SKIP 1000"]) }
+  }
+
+  panic("memory never ran short")
+}
+
 fn try_the_most_that_is_kept(edit bench: Connection) {
   set_up_full_row(edit bench)
   for _ in 0..1000 { expect_ok(edit bench, ["RUN", "SKIP 100"]) }
@@ -116,6 +133,8 @@ fn main() {
       with_server(megabytes, speed, bench => try_runs(edit bench, megabytes))
       with_server(megabytes, speed, bench => try_tests(edit bench, megabytes, speed))
     }
+
+    with_server(megabytes, 0, bench => try_moving_on(edit bench))
   }
 
   with_server(192, 0, bench => try_the_most_that_is_kept(edit bench))
