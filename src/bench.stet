@@ -116,6 +116,9 @@ pub fn Bench.start_test(edit self) -> Int {
 
 // Aborts the test's run in progress, and goes on from its point with the readings so far.
 pub fn Bench.leave_point(edit self) {
+  claim succeeds == (old self).is_testing()
+  claim if succeeds { @has_left_point_of(old self) } else { identical(self, old self) }
+
   var sequence = @sequence.take() else fail Refusal.not_testing
   @rig.abort()
   sequence.leave_point(@plan[sequence.points_done()], @rig.meters)
@@ -191,6 +194,9 @@ fn Bench.finish_run(edit self) {
 }
 
 fn Bench.go_on_with(edit self, take sequence: Sequence) {
+  proved require @rig.run is none
+  proved require sequence.points_done() == @plan.size or @can_go_on_with(sequence)
+
   if sequence.points_done() < @plan.size {
     @start_next_run(sequence)
   } else {
@@ -263,6 +269,16 @@ pub spec fn Bench.has_gone_on_from(self, earlier: Bench) -> Bool {
     and @history.outcome(earlier.history.next_number) is some(:finished(report))
     and report.points.size == @plan.size
     and report.is_true_of(@rig.meters, @plan)
+}
+
+// The run is aborted and what was found is kept. The test has begun its next point, or has ended.
+pub spec fn Bench.has_left_point_of(self, earlier: Bench) -> Bool {
+  before = earlier.sequence else return false
+  @has_gone_on_from(earlier) and @rig.has_aborted_run_of(earlier.rig) and match @sequence {
+    some(after) => before.is_kept_in(after.report) and after.is_at_first_run()
+    none => @history.outcome(earlier.history.next_number) is some(:finished(report))
+      and before.is_kept_in(report)
+  }
 }
 
 pub spec fn Bench.keeps_reports_of(self, earlier: Bench) -> Bool {

@@ -228,7 +228,12 @@ pub spec fn Rig.has_run_for(self, earlier: Rig, elapsed: Seconds) -> Bool {
 
 pub spec fn Rig.has_aborted_any_run_of(self, earlier: Rig) -> Bool {
   if earlier.run is none { return @has_same_runs_as(earlier) }
-  @run is none and @history.has_added(earlier.history, :aborted)
+  @run is none and @has_aborted_run_of(earlier)
+}
+
+// Another run may have started since.
+pub spec fn Rig.has_aborted_run_of(self, earlier: Rig) -> Bool {
+  @history.has_added(earlier.history, :aborted)
 }
 
 pub spec fn Rig.keeps_results_of(self, earlier: Rig) -> Bool {

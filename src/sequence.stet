@@ -77,8 +77,21 @@ spec fn Sequence.has_recorded(self, earlier: Sequence, number: Int, run: Report)
       and any finding in findings { finding.is_unsure(run.factor) } {
     are_right and @report == earlier.report and @share.divisor == earlier.share.divisor * 10
   } else {
-    are_right and has_moved_on and @share is :tenth and @findings.is_empty()
+    are_right and has_moved_on and @is_at_first_run()
   }
+}
+
+pub spec fn Sequence.is_at_first_run(self) -> Bool { @share is :tenth and @findings.is_empty() }
+
+// The report ends at the present point. It has every reading so far, unchanged, and no others.
+pub spec fn Sequence.is_kept_in(self, report: TestReport) -> Bool {
+  last = report.points.last() else return false
+  report.points == @report.points + [last]
+    and if @findings.is_empty() {
+      every finding in last.findings { finding is :unmeasured(_) }
+    } else {
+      last.findings == @findings
+    }
 }
 
 // It's partway through the plan, and all that it has found is true of the row.
