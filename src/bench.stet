@@ -30,6 +30,12 @@ pub type Bench {
   // A test always has a run in progress, at its present point, and the row can take every point.
   claim if @sequence is some(sequence) { @can_go_on_with(sequence) and @is_running(sequence) }
 
+  // No report has a reading from a run that was cut short.
+  claim if @sequence is some(sequence) { sequence.is_from_results_of(@rig) }
+  claim every number: Int {
+    if @history.outcome(number) is some(:finished(report)) { report.is_from_results_of(@rig) }
+  }
+
   claim every method { @rig.keeps_results_of(old @rig) }
   claim every method { @keeps_reports_of(old self) }
   claim every method except [connect, disconnect, reset] { @rig.has_same_row_as(old @rig) }
@@ -170,6 +176,7 @@ pub fn Bench.test_report(self, number: Int) -> TestReport {
 
 fn Bench.start_next_run(edit self, take sequence: Sequence) {
   proved require @rig.run is none and @can_go_on_with(sequence)
+  proved require sequence.is_from_results_of(@rig)
   claim succeeds
 
   point = @plan[sequence.points_done()]
@@ -194,7 +201,7 @@ fn Bench.finish_run(edit self) {
 }
 
 fn Bench.go_on_with(edit self, take sequence: Sequence) {
-  proved require @rig.run is none
+  proved require @rig.run is none and sequence.is_from_results_of(@rig)
   proved require sequence.points_done() == @plan.size or @can_go_on_with(sequence)
 
   if sequence.points_done() < @plan.size {
@@ -205,6 +212,7 @@ fn Bench.go_on_with(edit self, take sequence: Sequence) {
 }
 
 fn Bench.end_test(edit self, take outcome: Outcome<TestReport>) {
+  proved require if outcome is :finished(report) { report.is_from_results_of(@rig) }
   claim succeeds
 
   @sequence = none

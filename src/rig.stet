@@ -4,6 +4,7 @@ import ./history { History }
 import ./load { Load }
 import ./meter { Meter }
 import ./nameplate { Nameplate, Serial }
+import ./reading { Reading }
 import ./refusal { Refusal }
 import ./run { is_sound, Report, Run }
 import ./source { Source }
@@ -234,6 +235,14 @@ pub spec fn Rig.has_aborted_any_run_of(self, earlier: Rig) -> Bool {
 // Another run may have started since.
 pub spec fn Rig.has_aborted_run_of(self, earlier: Rig) -> Bool {
   @history.has_added(earlier.history, :aborted)
+}
+
+// That run has ended. Unless it's too old to be kept, it finished, with this reading at this place.
+pub spec fn Rig.has_given(self, number: Int, place: Int, reading: Reading) -> Bool {
+  1 <= number < @history.next_number
+    and if @history.outcome(number) is some(outcome) {
+      outcome is :finished(report) and report.readings.get(place) == reading
+    }
 }
 
 pub spec fn Rig.keeps_results_of(self, earlier: Rig) -> Bool {

@@ -1,8 +1,9 @@
 // How far a test has got, which decides what it runs next.
 import ./meter { Meter }
 import ./point { Point }
+import ./rig { Rig }
 import ./run { Report }
-import ./test_report { are_true_of, Finding, PointReport, TestReport }
+import ./test_report { are_from_results_of, are_true_of, Finding, PointReport, TestReport }
 import ./timing { Share }
 
 pub type Sequence {
@@ -99,6 +100,10 @@ pub spec fn Sequence.is_true_of(self, meters: [Meter], plan: [Point]) -> Bool {
   @points_done() < plan.size
     and @report.is_true_of(meters, plan)
     and (@findings.is_empty() or are_true_of(@findings, meters, plan[@points_done()]))
+}
+
+pub spec fn Sequence.is_from_results_of(self, bench_rig: Rig) -> Bool {
+  @report.is_from_results_of(bench_rig) and are_from_results_of(@findings, bench_rig)
 }
 
 pub spec fn Sequence.most_runs_left(self, plan: [Point]) -> Int {

@@ -5,6 +5,7 @@ import ./meter { Meter }
 import ./nameplate { Factor, Nameplate, Serial }
 import ./point { Point }
 import ./reading { Reading, Verdict }
+import ./rig { Rig }
 
 // The reading that stands for a meter at a point, and the number of the run that gave it. A meter
 // is unmeasured at a point that the test left before any run there had finished.
@@ -82,6 +83,16 @@ pub spec fn TestReport.is_true_of(self, meters: [Meter], plan: [Point]) -> Bool 
   @points.size <= plan.size and every i, done in @points {
     done.point == plan[i] and are_true_of(done.findings, meters, plan[i])
   }
+}
+
+pub spec fn are_from_results_of(findings: [Finding], bench_rig: Rig) -> Bool {
+  every place, finding in findings {
+    if finding is :measured(run, reading) { bench_rig.has_given(run, place, reading) }
+  }
+}
+
+pub spec fn TestReport.is_from_results_of(self, bench_rig: Rig) -> Bool {
+  every point in @points { are_from_results_of(point.findings, bench_rig) }
 }
 
 pub proof fn test_verdicts_are_deserved(
