@@ -128,6 +128,7 @@ pub fn Bench.leave_point(edit self) {
   var sequence = @sequence.take() else fail Refusal.not_testing
   @rig.abort()
   sequence.leave_point(@plan[sequence.points_done()], @rig.meters)
+  prove sequence.report.is_true_of(@rig.meters, @plan)
   @go_on_with(sequence)
 }
 
@@ -136,7 +137,7 @@ pub fn Bench.advance(edit self, elapsed: Seconds) {
   claim succeeds
   claim terminates
   claim leads_to(old self, elapsed, self)
-  claim @has_gone_on_from(old self)
+  claim @has_measured_on_from(old self)
   claim if old @sequence is none {
     @rig.source.has_advanced(old @rig.source, elapsed) and @rig.has_run_for(old @rig, elapsed)
   }
@@ -144,7 +145,7 @@ pub fn Bench.advance(edit self, elapsed: Seconds) {
   var left = elapsed
   while @is_testing() and @rig.progress() is some(run) and run.time_left <= left {
     decreases @most_runs_left()
-    invariant @has_gone_on_from(old self)
+    invariant @has_measured_on_from(old self)
     invariant every end: Bench {
       if leads_to(self, left, end) { leads_to(old self, elapsed, end) }
     }
@@ -187,7 +188,7 @@ fn Bench.start_next_run(edit self, take sequence: Sequence) {
 }
 
 fn Bench.finish_run(edit self) {
-  claim succeeds and @has_gone_on_from(old self)
+  claim succeeds and @has_measured_on_from(old self)
   claim @most_runs_left() < (old self).most_runs_left()
 
   run = @rig.progress() else panic("a test always has a run in progress")
@@ -270,13 +271,25 @@ pub spec fn Bench.has_aborted_any_test_of(self, earlier: Bench) -> Bool {
 }
 
 // Any test is still going, or has left a report that has the whole plan and is true of the row.
-pub spec fn Bench.has_gone_on_from(self, earlier: Bench) -> Bool {
+spec fn Bench.has_gone_on_from(self, earlier: Bench) -> Bool {
   if earlier.sequence is none { return @has_same_tests_as(earlier) }
   if @is_testing() { return @history.next_number == earlier.history.next_number }
   @has_ended_test_of(earlier)
     and @history.outcome(earlier.history.next_number) is some(:finished(report))
     and report.points.size == @plan.size
     and report.is_true_of(@rig.meters, @plan)
+}
+
+// Any test has kept the points that it had, and has a reading of every meter at each further one.
+pub spec fn Bench.has_measured_on_from(self, earlier: Bench) -> Bool {
+  @has_gone_on_from(earlier)
+    and if earlier.sequence is some(before) {
+      match @sequence {
+        some(after) => after.report.adds_measured_points_to(before.report)
+        none => @history.outcome(earlier.history.next_number) is some(:finished(report))
+          and report.adds_measured_points_to(before.report)
+      }
+    }
 }
 
 // The run is aborted and what was found is kept. The test has begun its next point, or has ended.

@@ -11,6 +11,7 @@ pub type Sequence {
   pub readonly share: Share = :tenth,  // What the present run aims for.
   findings: List<Finding> = [],  // These are from earlier runs at the present point.
 }
+  claim every finding in @findings { finding is :measured(_, _) }
 
 pub fn Sequence.new() -> Sequence { Sequence {} }
 
@@ -39,6 +40,8 @@ pub fn Sequence.record(edit self, number: Int, run: Report) {
 
 // Moves on to the next point, with what the finished runs have found at this one.
 pub fn Sequence.leave_point(edit self, point: Point, meters: [Meter]) {
+  claim (old self).is_kept_in(@report) and @is_at_first_run()
+
   if @findings.is_empty() {
     @finish_point(point, meters.map(meter => Finding.unmeasured(meter.plate)))
   } else {

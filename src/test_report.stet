@@ -85,6 +85,16 @@ pub spec fn TestReport.is_true_of(self, meters: [Meter], plan: [Point]) -> Bool 
   }
 }
 
+pub spec fn TestReport.adds_measured_points_to(self, earlier: TestReport) -> Bool {
+  @points.size >= earlier.points.size and every i, point in @points {
+    if i < earlier.points.size {
+      point == earlier.points[i]
+    } else {
+      every finding in point.findings { finding is :measured(_, _) }
+    }
+  }
+}
+
 pub spec fn are_from_results_of(findings: [Finding], bench_rig: Rig) -> Bool {
   every place, finding in findings {
     if finding is :measured(run, reading) { bench_rig.has_given(run, place, reading) }
