@@ -57,6 +57,12 @@ A meter's limit at a point is its own limit times the point's factor, rounded do
 
 During a test, `VOLTAGE`, `CURRENT`, `PHASE`, `RUN`, `TEST`, `POINT` and `PLAN CLEAR` get `ERR busy`. However a test ends, the output goes off and the load is zeroed.
 
+If one meter is holding up the row, any caller can send `NEXT`. That aborts the run in progress and starts the next point at once, or after the last point, ends the test with its report. Each meter keeps its reading from the runs that had finished at the point. The plan isn't changed.
+
+During a point's first run, there are no readings to keep. `NEXT` then leaves every meter `unsure` at that point, so **no meter passes that test**, and the point's line in a report is like this:
+
+    point=2 run=none voltage=230.000 current=0.250 phase=0.000 error=none uncertainty=none limit=1.5000 verdict=unsure
+
 ## Commands
 
 A command is one line. Its reply is `OK` with any `name=value` fields, or `ERR`, a word from [src/refusal.stet](src/refusal.stet) and an explanation. A reply that ends in `lines=N` is followed by N lines. A refused command changes nothing, and an unknown one also closes the connection.
@@ -78,6 +84,7 @@ A command is one line. Its reply is `OK` with any `name=value` fields, or `ERR`,
 | `POINT volts amps degrees [factor]` | Adds a point to the plan, which holds 32. Its load needs some power, and has to be within the row's ratings. The factor is 0.5 to 5, and 1 by default. |
 | `PLAN`, `PLAN CLEAR` | Lists the points, or removes them all. |
 | `TEST` | Turns the output on, takes the row through the plan, and replies at once with the test's number. |
+| `NEXT` | Aborts a test's run, and moves the test on from its present point. Outside a test, it gets `ERR not_testing`. |
 | `REPORT number [serial]` | Gives each meter's verdict in a finished test, or one meter's reading at each point. The last 10 tests to end are kept, counting aborted ones. |
 
 ## How it measures
@@ -101,13 +108,15 @@ These are proved of the bench, for any order of commands. What they say of runs 
 - The output stays on, at one load, for as long as a run lasts. Only time finishes a run, exactly when its length is up, and every flash that it counts has come by then.
 - The last 1,000 runs are kept. The bench has each one's report under its number, unchanged, and a run that's aborted or unfinished has none.
 - A refused command changes nothing. Only its own command or `RESET` changes the row or the plan, and only those or a test change a setting or the output. A connected meter keeps its nameplate and its flaws. Outside a test, an abort ends just the run. A reset clears the test, the run, the row, the plan, the output and the whole load.
-- A finished test's report has every point of its plan and every meter of its row. A meter passes the test only if it passed every point, against that point's limit. One that's bad at any point never passes, and one that's good at them all never fails.
+- A finished test's report has every point of its plan and every meter of its row, and only `NEXT` can leave a point without readings. A meter passes the test only if it passed every point, against that point's limit. One that's bad at any point never passes, and one that's good at them all never fails.
 - A test gives the same report, and leaves the same bench, whether its time passes in one step or in many.
-- Between runs, a test starts whenever there's a meter and a point, and no point is above a rating. Nothing refuses its runs. It repeats a point just while some meter has had only `unsure` there, and at most twice. However it ends, the output is off and the load is zero.
+- Between runs, a test starts whenever there's a meter and a point, and no point is above a rating. Nothing refuses its runs. Unless it's moved on, it repeats a point just while some meter has had only `unsure` there, and at most twice. However it ends, the output is off and the load is zero.
+- `NEXT` is accepted exactly during a test. It aborts the run, and leaves the test at its next point's first run, or finished. Every reading that the test had so far goes into its report unchanged, and `NEXT` adds none.
+- Each reading in a report is that meter's reading in the finished run that it names. None comes from a run that was cut short.
 - The last 10 tests are kept. The bench has each one's report under its number, unchanged, and a test that's aborted or unfinished has none.
 
 The proofs start at a command that has been parsed and has passed the check on memory. They cover what it does to the bench, but not what goes into its reply, or that nothing refuses it on its way to those rules. They take the size of a load's power and a meter's hidden error to be whatever the formulas for those give. So these are only tested:
-- **The numbers that you read.** The text of results and reports is held to the rules above, on generated meters, loads, plans and seeds, and to the flashes that a watcher of `METERS` sees.
+- **The numbers that you read.** The text of results and reports is held to the rules above, on generated meters, loads, plans, seeds and times of `NEXT`, and to the flashes that a watcher of `METERS` sees.
 - **Commands and the clock.** Parsing has examples at the ends of each range. Generated commands and pauses are compared with a plain model of the bench, which covers what each command asks of the bench, its refusals, `STATUS`, `METERS`, and that each of a test's runs starts as the one before ends.
 - **The formulas** for power and hidden errors, and that a seed decides its meters.
 - **The server.** Its options, racing callers, its time limits, long lines and `ERR crowded` are tested on a simulated network, and a crowd and a shortage of memory on the built program. That includes whether a test that starts has the memory to end.
