@@ -99,25 +99,36 @@ A meter's hidden error varies with the current, the phase and the voltage, and i
 
 ## What's proved, and what's tested
 
-These are proved of the bench, for any order of commands. What they say of runs goes for a test's runs too, with the point's limits.
-- The source settles for 2 seconds after it's turned on or changed, and while it stays on, only time shortens that. A result counts only flashes that its meter really gives, and none that comes while the source is settling or before the run starts.
-- A meter passes exactly when its error plus the uncertainty is inside its limit, and fails exactly when its error minus the uncertainty reaches it.
-- The current is never above a connected meter's rating. Between runs, any load within the ratings is accepted. With the output off, so is any new meter that can take the current, until the row has 256.
-- A meter's hidden error, at the load that the result names, is within the uncertainty of the reported one. So a meter that's bad at that load never passes, and one that's good there never fails.
-- Between runs, the bench starts one whenever it has a meter, the output is on, the voltage and current are above zero, and the phase isn't a right angle. The run is long enough to give every meter a reading with the uncertainty that was asked for, or better.
-- The output stays on, at one load, for as long as a run lasts. Only time finishes a run, exactly when its length is up, and every flash that it counts has come by then.
-- The last 1,000 runs are kept. The bench has each one's report under its number, unchanged, and a run that's aborted or unfinished has none.
-- A refused command changes nothing. Only its own command or `RESET` changes the row or the plan, and only those or a test change a setting or the output. A connected meter keeps its nameplate and its flaws. Outside a test, an abort ends just the run. A reset clears the test, the run, the row, the plan, the output and the whole load.
-- A finished test's report has every point of its plan and every meter of its row, and only `NEXT` can leave a point without readings. A meter passes the test only if it passed every point, against that point's limit. One that's bad at any point never passes, and one that's good at them all never fails.
-- A test gives the same report, and leaves the same bench, whether its time passes in one step or in many.
-- Between runs, a test starts whenever there's a meter and a point, and no point is above a rating. Nothing refuses its runs. Unless it's moved on, it repeats a point just while some meter has had only `unsure` there, and at most twice. However it ends, the output is off and the load is zero.
-- `NEXT` is accepted exactly during a test. It aborts the run, and leaves the test at its next point's first run, or finished. Every reading that the test had so far goes into its report unchanged, and `NEXT` adds none.
-- Each reading in a report is that meter's reading in the finished run that it names. None comes from a run that was cut short.
-- The last 10 tests are kept. The bench has each one's report under its number, unchanged, and a test that's aborted or unfinished has none.
+These are proved of the bench, for any order of commands.
 
-The proofs start at a command that has been parsed and has passed the check on memory. They cover what it does to the bench, but not what goes into its reply, or that nothing refuses it on its way to those rules. They take the size of a load's power and a meter's hidden error to be whatever the formulas for those give. So these are only tested:
-- **The numbers that you read.** The text of results and reports is held to the rules above, on generated meters, loads, plans, seeds and times of `NEXT`, and to the flashes that a watcher of `METERS` sees.
-- **Commands and the clock.** Parsing has examples at the ends of each range. Generated commands and pauses are compared with a plain model of the bench, which covers what each command asks of the bench, its refusals, `STATUS`, `METERS`, and that each of a test's runs starts as the one before ends.
+**The source and the row**
+- The current is never above a connected meter's rating. Between runs, any load within the ratings is accepted. With the output off, so is any new meter that can take the current, until the row has 256.
+- The source settles for 2 seconds after it's turned on or changed, and while it stays on, only time shortens that.
+- A refused command changes nothing. The row, the plan, the load and the output change only by their own commands or `RESET`, except that a test also sets the load and the output. A connected meter keeps its nameplate and its hidden errors.
+- Outside a test, `ABORT` ends just the run. `RESET` aborts any run or test, turns the output off, zeroes the load and empties the row and the plan.
+
+**Runs,** including a test's runs, which use their point's limits
+- A result counts only flashes that its meter really gives, and none that comes while the source is settling or before the run starts.
+- A meter passes exactly when its error's size plus the uncertainty is less than its limit. It fails exactly when that size minus the uncertainty reaches the limit.
+- A meter's hidden error, at the load that the result names, is within the uncertainty of the reported one. So a meter that's bad at that load never passes, and one that's good there never fails.
+- Between runs, `RUN` is accepted whenever there's a meter, the output is on, the voltage and current are above zero, and the phase isn't a right angle. A run is long enough to give every meter the uncertainty that was asked for, or better.
+- The output stays on, at one load, for as long as a run lasts. Only time finishes a run, and every flash that it counts has come by then. A run that you start with `RUN` finishes exactly when its length is up.
+- The last 1,000 runs are kept. Each one's result stays under its number, unchanged, and a run that's aborted or unfinished has none.
+
+**Tests**
+- Between runs, `TEST` is accepted whenever there's a meter and a point, and no point is above a rating. None of its runs is then refused. However a test ends, the output is off and the load is zero.
+- A point is repeated only while some meter has had nothing but `unsure` there, and at most twice.
+- A finished test's report has every point of its plan and every meter of its row, and only `NEXT` can leave a point without readings.
+- A meter passes a test only if it passed every point, against that point's limit. One that's bad at any point never passes, and one that's good at them all never fails.
+- Each reading in a report is that meter's reading in the finished run that it names. None comes from a run that was cut short.
+- A test gives the same report, and leaves the same bench, whether its time passes in one step or in many.
+- `NEXT` is accepted during a test, and at no other time. It aborts the run, and starts the next point's first run or finishes the test. Each meter's reading for each point so far goes into the report unchanged, and `NEXT` adds none.
+- The last 10 tests are kept. Each one's report stays under its number, unchanged, and a test that's aborted or unfinished has none.
+
+The proofs cover what a command does once it reaches the bench. They don't cover how it gets there, which includes parsing and the check on memory, or what goes into its reply. They also trust the formulas for the amount of power and for hidden errors. These are only tested:
+- **The numbers that you read,** including a report's `failed` and `unsure` lists. The text of results and reports is held to the rules above, on generated meters, loads, plans, seeds and times of `NEXT`, and to the flashes that a watcher of `METERS` sees.
+- **A test's timing, and that no repeat is skipped.** Each of its runs starts as the one before ends, and takes its full time. Unless someone sends `NEXT`, a point gets all three runs if a meter stays `unsure` there.
+- **Commands and the clock.** Parsing has examples at the ends of each range. Generated commands and pauses are compared with a plain model of the bench, which covers what each command asks of the bench, its refusals, `STATUS` and `METERS`.
 - **The formulas** for power and hidden errors, and that a seed decides its meters.
 - **The server.** Its options, racing callers, its time limits, long lines and `ERR crowded` are tested on a simulated network, and a crowd and a shortage of memory on the built program. That includes whether a test that starts has the memory to end.
 
