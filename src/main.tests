@@ -173,6 +173,41 @@ test "NEXT is too late for a test that the clock has ended" with scenarios {
   })
 }
 
+fn start_two_point_test() {
+  restart_with("--seed 7 --speed 0")
+  _ = send("a", "CONNECT B 1000 60 1\nCONNECT F 1000 60 1\nPOINT 230 5 0\nPOINT 230 5 60\nTEST\n")
+}
+
+test "a NEXT that's too late for its point leaves the next one alone" with scenarios {
+  with_server(() => {
+    start_two_point_test()
+    expect send("a", "SKIP 66.319\nNEXT 1\n").starts_with("OK\nERR wrong_point ")
+    expect send("a", "STATUS\n").ends_with(" run=3 remaining=26.437 test=1 point=2\n")
+    expect send("a", "SKIP 1000\nREPORT 1\n").lines() == [
+      "OK",
+      "OK points=2 lines=2",
+      "serial=B verdict=pass failed=none unsure=none",
+      "serial=F verdict=fail failed=2 unsure=none",
+    ]
+  })
+}
+
+test "two callers who name the same point move the test on once" with scenarios {
+  with_server(() => {
+    start_two_point_test()
+    expect send("a", "SKIP 20\nnext 1\nRESULT 2\n").starts_with("OK\nOK\nERR aborted ")
+    expect send("b", "NEXT 1\n").starts_with("ERR wrong_point ")
+    expect send("b", "STATUS\n")
+      .ends_with(" reference=6069 run=3 remaining=26.437 test=1 point=2\n")
+    expect send("a", "SKIP 1000\nREPORT 1\n").lines() == [
+      "OK",
+      "OK points=2 lines=2",
+      "serial=B verdict=pass failed=none unsure=none",
+      "serial=F verdict=fail failed=2 unsure=1",
+    ]
+  })
+}
+
 test "a report is refused for its test before its meter" with scenarios {
   with_server(() => {
     _ = send("a", "{slow_plan}TEST\nSKIP 3600000\nTEST\nABORT\nTEST\n")
