@@ -163,6 +163,19 @@ test "any caller can move a test on, and each of those who race moves it by one 
   })
 }
 
+test "callers who race to leave a point leave just that one, if the test is at it" with scenarios {
+  (present, named) = (each(1, 2), each(1, 2, 3))
+  with_server(() => {
+    _ = send("a", "{slow_plan}TEST\n{"NEXT\n".repeat(present - 1)}")
+    replies =
+      simulate(only: [], () => tasks.map_index(3, i => send("caller-{i}", "NEXT {named}\n")))
+    moves = if named == present { 1 } else { 0 }
+    expect replies.count(reply => reply == "OK\n") == moves
+    expect replies.count(reply => reply.starts_with("ERR wrong_point ")) == 3 - moves
+    expect send("a", "STATUS\n").ends_with(" test=1 point={present + moves}\n")
+  })
+}
+
 test "NEXT is too late for a test that the clock has ended" with scenarios {
   with_server(1000, () => {
     _ = send("a", "{slow_plan}TEST\n")

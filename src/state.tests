@@ -26,6 +26,9 @@ table Level | volts: Int | amps: Int | degrees: Int | twice_cosine: Int {
 type FactorInThousandths = Int where 500 <= it <= 5000
 data PlainPoint { voltage: Level, current: Level, phase: Level, factor: FactorInThousandths }
 
+// The opening's plan has three points, so a caller may be early, late, right or outside it.
+type NamedPoint = Int where 0 <= it <= 4
+
 type Step =
   | connect(Make)
   | disconnect(Make)
@@ -42,6 +45,7 @@ type Step =
   | clear_plan
   | test
   | next
+  | next_from(NamedPoint)
 
 fn Step.line(self) -> Text {
   match self {
@@ -61,6 +65,7 @@ fn Step.line(self) -> Text {
     :clear_plan => "PLAN CLEAR"
     :test => "TEST"
     :next => "NEXT"
+    :next_from(point) => "NEXT {point}"
   }
 }
 
@@ -121,6 +126,10 @@ fn PlainBench.objections(self, step: Step) -> List<Text> {
       ("overcurrent", @plan.any(point => @is_too_much(point.current))),
     ]
     :next => [("not_testing", @test is none)]
+    :next_from(point) => [
+      ("not_testing", @test is none),
+      ("wrong_point", @test?.verdicts.size != point),
+    ]
     :output(_) | :abort | :reset | :skip(_) | :longest_skip => []
   }
 
@@ -155,7 +164,7 @@ fn PlainBench.apply(edit self, step: Step, reply: Str) {
     :point(point) => @plan.push(point)
     :clear_plan => @plan.clear()
     :test => return @start_point(PlainTest {})
-    :next => {
+    :next | :next_from(_) => {
       @run_ms = 0
       @results.push("ERR aborted")
       return @move_on(@test.take() else panic("a test is in progress"))
