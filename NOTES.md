@@ -17,6 +17,7 @@
 11. A kept report never changes.
 12. Nothing from a run that `NEXT` cut short appears in a result or a report.
 13. `NEXT` never changes a reading that my meter has already passed or failed.
+14. A `NEXT` that names a point never leaves any other point.
 
 ## Other rules
 - A meter whose rating is below the set current can't be connected, even with the output off.
@@ -27,6 +28,7 @@
 - A run is never refused for its length, though one at a tiny load can take years of bench time.
 - Commands, `ON`, `OFF` and `CLEAR` may be in any case, and any other word after `OUTPUT` or `PLAN` gets `ERR value`. A serial is 1 to 64 ASCII letters, digits, `-` and `_`, and its case matters.
 - Percentages have up to four decimal places, and volts, amps, degrees, seconds and factors up to three. A finer number is refused, and not rounded.
+- After `NEXT`, `RESULT` or `REPORT`, a number above 9223372036854775807 counts as malformed, and gets `ERR value`.
 - The row holds 256 meters, and the last 1,000 runs are kept, counting aborted ones.
 - The plan can be changed during a run that isn't a test's. It doesn't stop a weak meter from being connected, though `TEST` is then refused.
 - No result or report is dropped early to make room. `RUN` and `TEST` get `no_memory` ahead of their other refusals, except during a test, when they get `busy`. `TEST` needs room for three runs at every point, so `NEXT` never gets `no_memory`.

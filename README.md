@@ -59,6 +59,8 @@ During a test, `VOLTAGE`, `CURRENT`, `PHASE`, `RUN`, `TEST`, `POINT` and `PLAN C
 
 If one meter is holding up the row, any caller can send `NEXT`. That aborts the run in progress and starts the next point at once, or after the last point, ends the test with its report. Each meter keeps its reading from the runs that had finished at the point. The plan isn't changed.
 
+**In a script, name the point that you mean to leave,** as in `NEXT 1`. A plain `NEXT` leaves whichever point the test has reached, so one that's late or sent twice skips the following point. `NEXT 1` then gets `ERR wrong_point`, and changes nothing.
+
 During a point's first run, there are no readings to keep. `NEXT` then leaves every meter `unsure` at that point, so **no meter passes that test**, and the point's line in a report is like this:
 
     point=2 run=none voltage=230.000 current=0.250 phase=0.000 error=none uncertainty=none limit=1.5000 verdict=unsure
@@ -84,7 +86,7 @@ A command is one line. Its reply is `OK` with any `name=value` fields, or `ERR`,
 | `POINT volts amps degrees [factor]` | Adds a point to the plan, which holds 32. Its load needs some power, and has to be within the row's ratings. The factor is 0.5 to 5, and 1 by default. |
 | `PLAN`, `PLAN CLEAR` | Lists the points, or removes them all. |
 | `TEST` | Turns the output on, takes the row through the plan, and replies at once with the test's number. |
-| `NEXT` | Aborts a test's run, and moves the test on from its present point. Outside a test, it gets `ERR not_testing`. |
+| `NEXT [point]` | Aborts a test's run, and moves the test on from its present point. If it names any other point, it gets `ERR wrong_point`. Outside a test, it gets `ERR not_testing`. |
 | `REPORT number [serial]` | Gives each meter's verdict in a finished test, or one meter's reading at each point. The last 10 tests to end are kept, counting aborted ones. |
 
 ## How it measures
@@ -122,7 +124,7 @@ These are proved of the bench, for any order of commands.
 - A meter passes a test only if it passed every point, against that point's limit. One that's bad at any point never passes, and one that's good at them all never fails.
 - Each reading in a report is that meter's reading in the finished run that it names. None comes from a run that was cut short.
 - A test gives the same report, and leaves the same bench, whether its time passes in one step or in many.
-- `NEXT` is accepted during a test, and at no other time. It aborts the run, and starts the next point's first run or finishes the test. Each meter's reading for each point so far goes into the report unchanged, and `NEXT` adds none.
+- `NEXT` is accepted exactly when a test is in progress, and is at the point that `NEXT` names, if it names one. It aborts the run, and starts the next point's first run or finishes the test. Each meter's reading for each point so far goes into the report unchanged, and `NEXT` adds none.
 - The last 10 tests are kept. Each one's report stays under its number, unchanged, and a test that's aborted or unfinished has none.
 
 The proofs cover what a command does once it reaches the bench. They don't cover how it gets there, which includes parsing and the check on memory, or what goes into its reply. They also trust the formulas for the amount of power and for hidden errors. These are only tested:

@@ -121,11 +121,14 @@ pub fn Bench.start_test(edit self) -> Int {
 }
 
 // Aborts the test's run in progress, and goes on from its point with the readings so far.
-pub fn Bench.leave_point(edit self) {
-  claim succeeds == (old self).is_testing()
+pub fn Bench.leave_point(edit self, named: Int?) {
+  claim succeeds
+    == (old @sequence is some(before) and (named is none or named == before.report.points.size + 1))
   claim if succeeds { @has_left_point_of(old self) } else { identical(self, old self) }
 
-  var sequence = @sequence.take() else fail Refusal.not_testing
+  progress = @test_progress() else fail Refusal.not_testing
+  if named is some(point) and point != progress.point { fail Refusal.wrong_point }
+  var sequence = @sequence.take() else panic("a test is in progress")
   @rig.abort()
   sequence.leave_point(@plan[sequence.points_done()], @rig.meters)
   prove sequence.report.is_true_of(@rig.meters, @plan)

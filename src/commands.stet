@@ -20,7 +20,7 @@ pub fn carry_out(edit bench: Bench, command: Command) -> Text {
   // A test sets the source and starts runs by itself. Bench.start_test, Bench.advance and
   // Bench.leave_point say how.
   spec was_testing = (old bench).is_testing()
-  spec moves_test = command is :test or (was_testing and command is :skip(_) | :next)
+  spec moves_test = command is :test or (was_testing and command is :skip(_) | :next(_))
   spec aborts_test = was_testing and command is :abort | :reset | :output(false)
 
   // Each command changes only what it's for.
@@ -81,10 +81,15 @@ pub fn carry_out(edit bench: Bench, command: Command) -> Text {
     match command {
       :test => bench.has_started_test(old bench)
       :skip(_) => bench.has_measured_on_from(old bench)
-      :next => bench.has_left_point_of(old bench)
+      :next(_) => bench.has_left_point_of(old bench)
       :abort | :reset | :output(false) => bench.has_aborted_any_test_of(old bench)
       else => bench.has_same_tests_as(old bench)
     }
+  }
+
+  // A NEXT that names a point never leaves any other.
+  claim if succeeds and command is :next(some(point)) {
+    (old bench).test_progress()?.point == point
   }
 
   match command {
@@ -124,7 +129,7 @@ pub fn carry_out(edit bench: Bench, command: Command) -> Text {
       number = bench.start_test()
       return "OK test={number} points={bench.plan.size}"
     }
-    :next => bench.leave_point()
+    :next(point) => bench.leave_point(point)
     :report(number) => return row_report(bench.test_report(number))
     :meter_report(number, serial) => return meter_report(bench.test_report(number), serial)
   }

@@ -526,7 +526,7 @@ test "the point after a NEXT has its own repeats" {
 test "NEXT is refused outside a test, and a caller's own run carries on" {
   var bench = Bench(7)
   expect bench.send("NEXT") fails :not_testing
-  expect bench.send("NEXT 2") fails :arguments
+  expect bench.send(each("NEXT 1", "NEXT 2")) fails :not_testing
   _ = bench.send("CONNECT B 1000 60 1\nVOLTAGE 230\nCURRENT 5\nOUTPUT ON\nRUN")
   expect bench.send("NEXT") fails :not_testing
   expect bench.send("STATUS").ends_with(" run=1 remaining=14.219")
@@ -560,6 +560,35 @@ test "a test with no finished run still reports every meter at every point" {
     serial=F verdict=unsure failed=none unsure=1,2,3
     """
   expect bench.send("REPORT 1 D").count(" run=none ") == 3
+}
+
+fn two_point_test() -> Bench {
+  var bench = Bench(7)
+  _ = bench.send("CONNECT B 1000 60 1\nCONNECT F 1000 60 1\nPOINT 230 5 0\nPOINT 230 5 60\nTEST")
+  bench
+}
+
+test "NEXT that names the present point does just what a plain one does" {
+  (time, point) = each(("0", 1), ("20", 1), ("66.318", 1), ("66.319", 2))
+  var named = two_point_test(), plain = two_point_test()
+  expect named.send("SKIP {time}\nNEXT {point}") == plain.send("SKIP {time}\nNEXT")
+  for lines in ["STATUS", "SKIP 1000\nREPORT 1 B", "REPORT 1 F"] {
+    expect named.send(lines) == plain.send(lines)
+  }
+}
+
+test "NEXT that names any other point is refused" {
+  var bench = two_point_test()
+  expect bench.send("SKIP 20\nNEXT {each(0, 2, 33, Int.max_value())}") fails :wrong_point
+  expect bench.send("STATUS").ends_with(" run=2 remaining=46.319 test=1 point=1")
+}
+
+test "NEXT that names the last point ends the test" {
+  var bench = two_point_test()
+  expect bench.send("SKIP 66.319\nNEXT 2") == "OK"
+  expect bench.send("STATUS") == "{switched_off} reference=20865 run=none"
+  expect bench.send("REPORT 1").count(" verdict=unsure failed=none unsure=2") == 2
+  expect bench.send("NEXT 2") fails :not_testing
 }
 
 // ## A technician who counts by eye

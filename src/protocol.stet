@@ -27,7 +27,7 @@ pub type Command =
   | plan
   | clear_plan
   | test
-  | next
+  | next(point: Int?)
   | report(number: Int)
   | meter_report(number: Int, serial: Serial)
 
@@ -83,7 +83,8 @@ pub fn parse(line: Str) -> Command fails Refusal {
     (:plan, []) => :plan
     (:plan, [word]) => if word.lower_ascii() == "clear" { :clear_plan } else { fail Refusal.value }
     (:test, []) => :test
-    (:next, []) => :next
+    (:next, []) => :next(none)
+    (:next, [point]) => :next(parse_whole(point))
     (:report, [number]) => :report(parse_whole(number))
     (:report, [number, serial]) => :meter_report(parse_whole(number), parse_serial(serial))
     else => fail Refusal.arguments

@@ -80,6 +80,12 @@ test "TEST takes nothing, and REPORT takes a number and perhaps a serial" {
   expect parse(each("REPORT -1", "REPORT A", "REPORT 1 a=b")) fails :value
 }
 
+test "NEXT may take one whole number" {
+  expect parse("NEXT") == :next(none) and parse("NEXT 0") == :next(0)
+  expect parse("NEXT {each("x", "-1", "1.5", "9".repeat(30))}") fails :value
+  expect parse("NEXT 1 2") fails :arguments
+}
+
 test "no arguments make the parser panic" (verb: Verb, arguments: List<Text>) {
   _ = parse("{verb.name} {arguments.join(" ")}") catch refusal {
     expect refusal is :arguments | :value

@@ -19,6 +19,7 @@ pub table Refusal | explanation: Str {
   plan_full       | "the plan has no room for another point"
   plan_empty      | "the plan has no points"
   not_testing     | "no test is in progress"
+  wrong_point     | "the test isn't at that point"
   no_test         | "there is no such test, or it's too old"
   test_running    | "that test hasn't finished"
   test_aborted    | "that test was aborted"
