@@ -445,6 +445,38 @@ test "a report outlasts its row, its plan and its runs, until ten more tests hav
   expect bench.send("REPORT 1") fails :no_test
 }
 
+fn bench_with_one_report() -> Bench {
+  var bench = Bench(7)
+  _ = bench.send("CONNECT B 1000 60 1\nPOINT 230 5 0\nTEST\nSKIP 1000")
+  bench
+}
+
+test "aborted tests don't push out a report, and ten finished ones do" {
+  report = "OK points=1 lines=1\nserial=B verdict=pass failed=none unsure=none"
+  var bench = bench_with_one_report()
+  for _ in 2..=12 { _ = bench.send("TEST\nABORT") }
+  expect bench.send("REPORT 1") == report
+  expect bench.send("REPORT 2") fails :no_test
+  for number in [3, 12] { expect bench.send("REPORT {number}") fails :test_aborted }
+
+  for _ in 13..=21 { _ = bench.send("TEST\nSKIP 1000") }
+  expect bench.send("REPORT 1") == report
+
+  _ = bench.send("TEST\nSKIP 1000")
+  for number in [1, 12] { expect bench.send("REPORT {number}") fails :no_test }
+  for number in 13..=22 { expect bench.send("REPORT {number}") == report }
+}
+
+test "a report outlasts its runs when aborted tests push those out" {
+  var bench = bench_with_one_report()
+  for _ in 0..1000 { _ = bench.send("TEST\nOUTPUT OFF") }
+  expect bench.send("RESULT 1") fails :no_run
+  expect bench.send("REPORT 1 B") == """
+    OK serial=B verdict=pass lines=1
+    point=1 run=1 voltage=230.000 current=5.000 phase=0.000 error=-0.3653 uncertainty=0.0333 limit=1.0000 verdict=pass
+    """
+}
+
 // ## Moving a test on
 
 test "NEXT aborts the run, keeps the readings so far and starts the next point" {
