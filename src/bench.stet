@@ -305,6 +305,11 @@ pub spec fn Bench.has_left_point_of(self, earlier: Bench) -> Bool {
   }
 }
 
+// A report is kept, unchanged, until the bench has those of ten later tests.
 pub spec fn Bench.keeps_reports_of(self, earlier: Bench) -> Bool {
-  @history.agrees_with(earlier.history)
+  @history.agrees_with(earlier.history) and every number: Int {
+    if earlier.history.outcome(number) is some(:finished(_)) {
+      @history.outcome(number) is not none or @history.count_finished_after(number) >= 10
+    }
+  }
 }

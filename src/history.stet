@@ -42,6 +42,14 @@ pub spec fn History.has_added(self, earlier: History<T>, outcome: Outcome<T>) ->
   @next_number == earlier.next_number + 1 and @outcome(earlier.next_number) == outcome
 }
 
+pub spec fn History.count_finished_after(self, number: Int) -> Int {
+  range_list(number + 1, @next_number).count(later => @has_finished(later))
+}
+
+spec fn History.has_finished(self, number: Int) -> Bool {
+  1 <= number < @next_number and @outcome(number) is some(:finished(_))
+}
+
 // No outcome has changed, though it may have become too old to keep.
 pub spec fn History.agrees_with(self, earlier: History<T>) -> Bool {
   @next_number >= earlier.next_number and every number in 1..earlier.next_number {

@@ -6,8 +6,6 @@ import tasks
 import ./protocol
 import ./units { Millionths, Thousandths }
 
-const speed = 10
-
 // Each has a limit of 0.01%, so it flashes within 0.02% of what its constant says.
 table Make | constant: Int | amps: Int {
   coarse   | 1             | 1000
@@ -329,8 +327,10 @@ fn expect_same_as(plain: PlainBench) {
   expect send("RESULT {plain.results.size + 1}")
     == if plain.run_ms > 0 { "ERR running" } else { "ERR no_run" }
   for i, report in plain.reports {
-    expect send("REPORT {i + 1}")
-      == if i < plain.reports.size - 10 { "ERR no_test" } else { report }
+    // Any later test pushes out an aborted one, but only a finished one pushes out a report.
+    pushes =
+      plain.reports[i + 1..].count(later => report == "ERR aborted" or later != "ERR aborted")
+    expect send("REPORT {i + 1}") == if pushes >= 10 { "ERR no_test" } else { report }
   }
 
   expect send("REPORT {plain.reports.size + 1}")
@@ -361,7 +361,7 @@ const opening_with_test: List<Step> = [
   :test,
 ]
 
-fn compare_with_plain(seed: Int, turns: [Turn]) {
+fn compare_with_plain(seed: Int, turns: [Turn], speed: Speed = 10) {
   var plain = PlainBench {}
   with Shared = new(seed, speed) {
     for turn in turns {
@@ -394,6 +394,37 @@ test "the bench agrees with a plain one" (seed: Int, turns: List<Turn>) {
 
 test "the bench agrees with a plain one once a test has started" (seed: Int, turns: List<Turn>) {
   compare_with_plain(seed, opening_with_test.map(step => Turn { step }) + turns)
+}
+
+// Random steps would seldom end as many tests as the bench keeps.
+type Ending = time | next | abort | output_off | reset
+data Streak { ending: Ending, tests: StreakSize }
+type StreakSize = Int where 1 <= it <= 11
+type Streaks = List<Streak> where 2 <= it.size <= 6
+
+fn Ending.steps(self) -> List<Step> {
+  match self {
+    :time => [:longest_skip]
+    :next => [:next]
+    :abort => [:abort]
+    :output_off => [:output(false)]
+    :reset => [:reset] + one_point_setup
+  }
+}
+
+const one_point_setup: List<Step> = [
+  :connect(:usual),
+  :point(PlainPoint { voltage: :high, current: :high, phase: :middle, factor: 5000 }),
+]
+
+test "the bench keeps the same reports as a plain one, however its tests end" (streaks: Streaks) {
+  var steps = copy one_point_setup
+  for streak in streaks {
+    for _ in 0..streak.tests { steps.append([:test] + streak.ending.steps()) }
+  }
+
+  // After this many commands, simulated time moves by itself, so the bench's clock is stopped.
+  compare_with_plain(7, steps.map(step => Turn { step }), speed: 0)
 }
 
 // This shortage is past any that a test could bring about, so test/low_memory.stet checks that one
