@@ -14,7 +14,7 @@
 8. A test gives the same report whether its time passes in one step or in many.
 9. Every rule that holds for my own runs holds for a test's runs.
 10. A test that starts is able to end.
-11. A kept report never changes.
+11. My finished report is kept, unchanged, until ten later tests have finished.
 12. Nothing from a run that `NEXT` cut short appears in a result or a report.
 13. `NEXT` never changes a reading that my meter has already passed or failed.
 14. A `NEXT` that names a point never leaves any other point.

@@ -87,7 +87,7 @@ A command is one line. Its reply is `OK` with any `name=value` fields, or `ERR`,
 | `PLAN`, `PLAN CLEAR` | Lists the points, or removes them all. |
 | `TEST` | Turns the output on, takes the row through the plan, and replies at once with the test's number. |
 | `NEXT [point]` | Aborts a test's run, and moves the test on from its present point. If it names any other point, it gets `ERR wrong_point`. Outside a test, it gets `ERR not_testing`. |
-| `REPORT number [serial]` | Gives each meter's verdict in a finished test, or one meter's reading at each point. The last 10 tests to end are kept, counting aborted ones. |
+| `REPORT number [serial]` | Gives each meter's verdict in a finished test, or one meter's reading at each point. The reports of the last 10 tests to finish are kept, however many are aborted. One that `NEXT` ended has finished. An aborted test gets `ERR aborted` while it's among the last 10 to end, and then `ERR no_test`. |
 
 ## How it measures
 
@@ -125,7 +125,7 @@ These are proved of the bench, for any order of commands.
 - Each reading in a report is that meter's reading in the finished run that it names. None comes from a run that was cut short.
 - A test gives the same report, and leaves the same bench, whether its time passes in one step or in many.
 - `NEXT` is accepted exactly when a test is in progress, and is at the point that `NEXT` names, if it names one. It aborts the run, and starts the next point's first run or finishes the test. Each meter's reading for each point so far goes into the report unchanged, and `NEXT` adds none.
-- The last 10 tests are kept. Each one's report stays under its number, unchanged, and a test that's aborted or unfinished has none.
+- A finished test's report stays under its number, unchanged, until ten later tests have finished. A test that's aborted or unfinished has none.
 
 The proofs cover what a command does once it reaches the bench. They don't cover how it gets there, which includes parsing and the check on memory, or what goes into its reply. They also trust the formulas for the amount of power and for hidden errors. These are only tested:
 - **The numbers that you read,** including a report's `failed` and `unsure` lists. The text of results and reports is held to the rules above, on generated meters, loads, plans, seeds and times of `NEXT`, and to the flashes that a watcher of `METERS` sees.
@@ -138,4 +138,4 @@ That no number overflows or leaves its range is checked at run time, and tested 
 
 ## The code
 
-In src/, a line goes through talk, protocol, state and commands to bench, which has the plan and runs tests, with sequence and test_report. It drives rig, which has the rules for the source, the row and each run. Below that, source, meter, flaws and reference simulate the hardware, and timing, run and reading do the measuring. time_steps is only a proof.
+In src/, a line goes through talk, protocol, state and commands to bench, which has the plan and runs tests, with sequence, test_report and test_history. It drives rig, which has the rules for the source, the row and each run. Below that, source, meter, flaws and reference simulate the hardware, and timing, run and reading do the measuring. time_steps is only a proof.

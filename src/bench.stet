@@ -3,7 +3,7 @@
 part time_steps
 
 import shared_state { Visitor }
-import ./history { History, Outcome }
+import ./history { Outcome }
 import ./load { Load }
 import ./nameplate { Nameplate, Serial }
 import ./point { Point }
@@ -11,21 +11,20 @@ import ./refusal { Refusal }
 import ./rig { Rig }
 import ./run { is_sound }
 import ./sequence { Sequence }
+import ./test_history { TestHistory }
 import ./test_report { TestReport }
 import ./timing { Target, Terms }
 import ./units { Seconds }
 
 const max_points = 32
-const tests_kept = 10
 
 pub type Bench {
   pub readonly rig: Rig,
   pub readonly plan: List<Point> = [],
   sequence: Sequence? = none,  // This is none between tests.
-  history: History<TestReport> = History(tests_kept),
+  history: TestHistory = TestHistory(),
 }
   claim @plan.size <= 32 and every point in @plan { point.load.power() > 0 }
-  claim @history.capacity == 10
 
   // A test always has a run in progress, at its present point, and the row can take every point.
   claim if @sequence is some(sequence) { @can_go_on_with(sequence) and @is_running(sequence) }
@@ -43,10 +42,7 @@ pub type Bench {
 
 pub fn Bench.new(seed: Int) -> Bench { Bench { rig: Rig(seed) } }
 
-pub fn Bench.visit_tables(edit self, edit visitor: Visitor) {
-  @rig.visit_tables(edit visitor)
-  @history.visit_tables(edit visitor)
-}
+pub fn Bench.visit_tables(edit self, edit visitor: Visitor) { @rig.visit_tables(edit visitor) }
 
 // ## Working the rig by hand
 
@@ -155,6 +151,7 @@ pub fn Bench.advance(edit self, elapsed: Seconds) {
 
     invariant if old @sequence is none { identical(self, old self) and left == elapsed }
     invariant @rig.keeps_results_of(old @rig) and @keeps_reports_of(old self)
+    invariant if @is_testing() { identical(@history, old @history) }
 
     left -= run.time_left
     @finish_run()
@@ -193,6 +190,7 @@ fn Bench.start_next_run(edit self, take sequence: Sequence) {
 fn Bench.finish_run(edit self) {
   claim succeeds and @has_measured_on_from(old self)
   claim @most_runs_left() < (old self).most_runs_left()
+  claim if @is_testing() { identical(@history, old @history) }
 
   run = @rig.progress() else panic("a test always has a run in progress")
   var sequence = @sequence.take() else panic("a test is in progress")
@@ -305,11 +303,6 @@ pub spec fn Bench.has_left_point_of(self, earlier: Bench) -> Bool {
   }
 }
 
-// A report is kept, unchanged, until the bench has those of ten later tests.
 pub spec fn Bench.keeps_reports_of(self, earlier: Bench) -> Bool {
-  @history.agrees_with(earlier.history) and every number: Int {
-    if earlier.history.outcome(number) is some(:finished(_)) {
-      @history.outcome(number) is not none or @history.count_finished_after(number) >= 10
-    }
-  }
+  @history.keeps_reports_of(earlier.history)
 }

@@ -427,7 +427,7 @@ test "a point's limit is rounded down, and then so is its target" {
     .ends_with(" error=-0.0080 uncertainty=0.0007 limit=0.0099 verdict=pass")
 }
 
-test "a report outlasts its row, its plan and its runs, until ten more tests have ended" {
+test "a report outlasts its row, its plan and its runs, until ten more tests have finished" {
   var bench = planned_bench()
   expect bench.send("TEST\nSKIP 1000\nRESET\nPLAN") == "OK lines=0"
   _ = bench.send("CONNECT Z 1000 60 1\nPOINT 110 1 0\n{load_3600_watts}")
@@ -442,7 +442,11 @@ test "a report outlasts its row, its plan and its runs, until ten more tests hav
     _ = bench.send(ending)
   }
 
-  expect bench.send("REPORT 1") fails :no_test
+  if ending == "ABORT" {
+    bench.expect_first_report()
+  } else {
+    expect bench.send("REPORT 1") fails :no_test
+  }
 }
 
 fn bench_with_one_report() -> Bench {

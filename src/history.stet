@@ -1,4 +1,4 @@
-// How the latest runs ended, or the latest tests. They're numbered from 1.
+// How the latest runs ended. They're numbered from 1.
 import shared_state { Table, Visitor }
 
 pub type Outcome<T> = finished(T) | aborted
@@ -40,14 +40,6 @@ pub fn History.outcome(self, number: Int) -> read Outcome<T>? {
 // One more has ended, with this outcome.
 pub spec fn History.has_added(self, earlier: History<T>, outcome: Outcome<T>) -> Bool {
   @next_number == earlier.next_number + 1 and @outcome(earlier.next_number) == outcome
-}
-
-pub spec fn History.count_finished_after(self, number: Int) -> Int {
-  range_list(number + 1, @next_number).count(later => @has_finished(later))
-}
-
-spec fn History.has_finished(self, number: Int) -> Bool {
-  1 <= number < @next_number and @outcome(number) is some(:finished(_))
 }
 
 // No outcome has changed, though it may have become too old to keep.

@@ -124,6 +124,14 @@ fn try_the_most_that_is_kept(edit bench: Connection) {
   for _ in 0..11 { expect_ok(edit bench, ["TEST", "SKIP 1000000000"]) }
   expect_reports(edit bench, 11)
   expect_ok(edit bench, ["RESULT {1000 + 96 * 11}"])
+
+  // Tests that are aborted late replace every result, while the reports stay.
+  for _ in 0..20 { expect_ok(edit bench, ["TEST", "SKIP 6000", "ABORT"]) }
+  if not ask(edit bench, "RESULT {1000 + 96 * 11}").starts_with("ERR no_run ") {
+    panic("the aborted tests had too few runs")
+  }
+
+  expect_reports(edit bench, 11)
 }
 
 fn main() {
