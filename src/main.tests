@@ -1,5 +1,6 @@
 // These tests run the real main on a simulated network and clock, so a wait takes no time and a
 // race can be repeated.
+import net
 import tasks
 import server/scenarios { checkpoint, close, send_sigterm, wait, write_bytes }
 
@@ -269,6 +270,31 @@ test "half a line doesn't run when its caller hangs up" with scenarios {
     close("a")
     wait(1s)
     expect send("b", "STATUS\n").contains(" current=0.000 ")
+  })
+}
+
+// Sends a batch and closes the sending side. Returns all that arrives before the server closes.
+fn send_and_finish(batch: [u8]) -> Text {
+  socket = net.connect("127.0.0.1", 8090)
+  expect Net.write(socket, batch) is :sent
+  Net.shutdown(socket)
+  var replies = List<u8>()
+  loop {
+    read = tasks.limit_waits(5s, () => Net.read(socket, edit replies, 4096))
+    if read is :closed { return replies.utf8_lossy() }
+    expect read is :ok(_)
+  }
+}
+
+const incomplete = "ERR incomplete the last line has no newline, so it didn't run\n"
+
+test "a last line with no newline is refused, unless it's blank" with scenarios {
+  (leftover, refusal) = each(("TEST", incomplete), ("  ", ""))
+  with_server(() => {
+    expect send_and_finish("CONNECT B 1000 60 1\nPOINT 230 5 0\n{leftover}")
+      == "OK\nOK point=1\n{refusal}"
+    status = send("b", "STATUS\n")
+    expect status.starts_with("OK output=off ") and status.ends_with(" run=none\n")
   })
 }
 
