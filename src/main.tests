@@ -298,6 +298,46 @@ test "a last line with no newline is refused, unless it's blank" with scenarios 
   })
 }
 
+test "wherever a batch is cut, its whole lines run and its caller hears of the rest"
+    with scenarios {
+  batch = "CONNECT A 1000 60 1\r\n \t\r\nVOLTAGE 230\nDISCONNECT é\nPOINT 230 5 60 1.5\n TEST\n"
+  sent = batch.bytes[..each(0..=batch.size)]
+  end_of_lines = sent.find_last('\n').map(at => at + 1) else 0
+  refusal = if sent[end_of_lines..].trim().is_empty() { "" } else { incomplete }
+  questions = "STATUS\nMETERS\nPLAN\n"
+  with_server(() => {
+    replies = write_bytes("a", sent[..end_of_lines], 1s).bytes().utf8_lossy()
+    answers = send("a", questions)
+
+    restart_with("--seed 1 --speed 0")
+    expect send_and_finish(sent) == replies + refusal
+    expect send("b", questions) == answers
+  })
+}
+
+test "a last line with no newline has the same limit as any other" with scenarios {
+  (earlier_line, reply) = each(("", ""), ("PLAN\n", "OK lines=0\n"))
+  (word, size, ending) = (each("METERS", ""), each(1023, 1024, 1025, 1026, 5000), each("", "\r"))
+  refusal = if size > 1024 {
+    "ERR too_long the line is too long\n"
+  } else if word == "" {
+    ""
+  } else {
+    incomplete
+  }
+
+  with_server(() => {
+    expect send_and_finish(earlier_line + word.pad_end(size) + ending) == reply + refusal
+  })
+}
+
+test "a browser's request gets no reply, and its body doesn't run" with scenarios {
+  with_server(() => {
+    expect send_and_finish("POST / HTTP/1.1\r\n\r\nVOLTAGE 230\n{each("", "TEST")}") == ""
+    expect send("b", "STATUS\n").contains(" voltage=0.000 ")
+  })
+}
+
 test "a line may have 1,024 bytes, and no more" with scenarios {
   ending = each("\n", "\r\n")
   with_server(() => {
