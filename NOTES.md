@@ -18,6 +18,7 @@
 12. Nothing from a run that `NEXT` cut short appears in a result or a report.
 13. `NEXT` never changes a reading that my meter has already passed or failed.
 14. A `NEXT` that names a point never leaves any other point.
+15. A line without its newline never runs.
 
 ## Other rules
 - A meter whose rating is below the set current can't be connected, even with the output off.
@@ -33,5 +34,6 @@
 - The plan can be changed during a run that isn't a test's. It doesn't stop a weak meter from being connected, though `TEST` is then refused.
 - No result or report is dropped early to make room. `RUN` and `TEST` get `no_memory` ahead of their other refusals, except during a test, when they get `busy`. `TEST` needs room for three runs at every point, so `NEXT` never gets `no_memory`.
 - A blank line gets no reply. A line of over 1,024 bytes gets `ERR too_long`, a caller that there's no room for gets `ERR crowded`, and both are disconnected. So is a caller that's silent for a day, or for a minute partway through a line.
+- A last line with no newline has the same limit of 1,024 bytes, not counting a final carriage return. Over that, it gets `ERR too_long`, even if it's blank.
 - A caller whose unread replies have backed up for a minute is disconnected, and the rest of its commands don't run.
 - When there's no room, a caller that has yet to send its first line, or has spent over a minute on one, can lose its place to a new one. An idle one that has sent a line keeps its place.

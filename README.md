@@ -69,6 +69,8 @@ During a point's first run, there are no readings to keep. `NEXT` then leaves ev
 
 A command is one line. Its reply is `OK` with any `name=value` fields, or `ERR`, a word from [src/refusal.stet](src/refusal.stet) and an explanation. A reply that ends in `lines=N` is followed by N lines. A refused command changes nothing, and an unknown one also closes the connection.
 
+**A command needs its newline.** If you close your sending side partway through a line, that line doesn't run, since it may have been cut short. Unless it's blank, it gets `ERR incomplete` after the earlier replies, and then the connection closes.
+
 | Command | What it does |
 |-|-|
 | `CONNECT serial constant rating limit` | Adds a meter, with its flashes per kWh (1 to 100000), its highest current in amps (up to 1000) and its error limit in percent (0.01 to 10). The output has to be off. |
@@ -132,7 +134,7 @@ The proofs cover what a command does once it reaches the bench. They don't cover
 - **A test's timing, and that no repeat is skipped.** Each of its runs starts as the one before ends, and takes its full time. Unless someone sends `NEXT`, a point gets all three runs if a meter stays `unsure` there.
 - **Commands and the clock.** Parsing has examples at the ends of each range. Generated commands and pauses are compared with a plain model of the bench, which covers what each command asks of the bench, its refusals, `STATUS` and `METERS`.
 - **The formulas** for power and hidden errors, and that a seed decides its meters.
-- **The server.** Its options, racing callers, its time limits, long lines and `ERR crowded` are tested on a simulated network, and a crowd and a shortage of memory on the built program. That includes whether a test that starts has the memory to end.
+- **The server.** Its options, racing callers, its time limits, long lines, `ERR incomplete` and `ERR crowded` are tested on a simulated network, and a crowd and a shortage of memory on the built program. That includes whether a test that starts has the memory to end.
 
 That no number overflows or leaves its range is checked at run time, and tested with a full row, and a full plan, at the smallest and largest loads. The proofs say nothing of a command that fails such a check.
 

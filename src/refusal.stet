@@ -4,6 +4,7 @@ pub table Refusal | explanation: Str {
   unknown         | "there is no such command"
   arguments       | "the command takes other arguments"
   value           | "an argument is malformed or out of range"
+  incomplete      | "the last line has no newline, so it didn't run"
   duplicate       | "that meter is already connected"
   row_full        | "the row has no free place"
   no_meter        | "that meter isn't connected"

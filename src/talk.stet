@@ -3,6 +3,7 @@ import net
 import tasks
 import server/listener
 import ./protocol
+import ./refusal { Refusal }
 import ./state
 
 const max_line_size = 1024
@@ -19,7 +20,10 @@ pub const options: listener.Options = listener.Options {
 pub fn handle_connection(edit connection: listener.Connection) {
   loop {
     connection.mark_idle()  // A shutdown doesn't wait for a connection that is between requests.
-    line = connection.read_line(max_line_size).utf8_lossy()
+    line = connection.read_line(max_line_size).utf8_lossy() catch :closed {
+      return refuse_leftover(edit connection)
+    }
+
     if line.is_blank() { continue }
     reply = state.carry_out(protocol.parse(line)) catch refusal {
       // The caller may be speaking another protocol, so its later lines mustn't run as commands.
@@ -29,6 +33,14 @@ pub fn handle_connection(edit connection: listener.Connection) {
 
     connection.send("{reply}\n")
   }
+}
+
+// Whatever follows a caller's last newline may have been cut short, so it's never run.
+fn refuse_leftover(edit connection: listener.Connection) {
+  bytes = connection.buffered()
+  leftover = bytes.strip_suffix("\r") else bytes  // That may be half of the line's ending.
+  if leftover.size > max_line_size { fail listener.EndReason.too_long }
+  if not leftover.utf8_lossy().is_blank() { connection.send("{Refusal.incomplete.reply()}\n") }
 }
 
 // The listener calls this whenever a connection ends, unless handle_connection returned normally.
