@@ -129,7 +129,10 @@ These are proved of the bench, for any order of commands.
 - `NEXT` is accepted exactly when a test is in progress, and is at the point that `NEXT` names, if it names one. It aborts the run, and starts the next point's first run or finishes the test. Each meter's reading for each point so far goes into the report unchanged, and `NEXT` adds none.
 - A finished test's report stays under its number, unchanged, until ten later tests have finished. A test that's aborted or unfinished has none.
 
-The proofs cover what a command does once it reaches the bench. They don't cover how it gets there, which includes parsing and the check on memory, or what goes into its reply. They also trust the formulas for the amount of power and for hidden errors. These are only tested:
+**Connections**
+- A connection runs only commands that it parsed from whole lines, so a line without its newline never runs.
+
+Apart from that, the proofs cover what a command does once it reaches the bench. They don't cover how it gets there, which includes parsing and the check on memory, or what goes into its reply. They also trust the formulas for the amount of power and for hidden errors, and Stet's reader of lines. These are only tested:
 - **The numbers that you read,** including a report's `failed` and `unsure` lists. The text of results and reports is held to the rules above, on generated meters, loads, plans, seeds and times of `NEXT`, and to the flashes that a watcher of `METERS` sees.
 - **A test's timing, and that no repeat is skipped.** Each of its runs starts as the one before ends, and takes its full time. Unless someone sends `NEXT`, a point gets all three runs if a meter stays `unsure` there.
 - **Commands and the clock.** Parsing has examples at the ends of each range. Generated commands and pauses are compared with a plain model of the bench, which covers what each command asks of the bench, its refusals, `STATUS` and `METERS`.

@@ -18,6 +18,14 @@ pub const options: listener.Options = listener.Options {
 }
 
 pub fn handle_connection(edit connection: listener.Connection) {
+  // A line without its newline never runs, since read_line returns only whole lines.
+  claim before state.carry_out(command) {
+    last protocol.parse(line) returned parsed
+      and parsed == command
+      and last listener.Connection.read_line(_, _) returned bytes
+      and bytes.utf8_lossy() == line
+  }
+
   loop {
     connection.mark_idle()  // A shutdown doesn't wait for a connection that is between requests.
     line = connection.read_line(max_line_size).utf8_lossy() catch :closed {
