@@ -33,15 +33,16 @@ On a fresh server with `--speed 0 --seed 7`, this tests three meters at three po
 
     exec 3<>/dev/tcp/127.0.0.1/5025
     printf '%s\n' 'CONNECT B 1000 60 1' 'CONNECT D 1000 60 1' 'CONNECT F 1000 60 1' \
-      'POINT 230 5 0' 'POINT 230 0.25 0 1.5' 'POINT 230 5 60' \
-      TEST 'SKIP 70' STATUS 'SKIP 1000' 'REPORT 1' 'REPORT 1 F' >&3
-    head -n 18 <&3 | grep -vx OK
+      'POINT 230 5 0' 'POINT 230 0.25 0 1.5' 'POINT 230 5 60' >&3
+    if [ "$(head -n 6 <&3 | grep -c '^OK')" = 6 ]; then
+      printf '%s\n' TEST 'SKIP 70' STATUS 'SKIP 1000' 'REPORT 1' 'REPORT 1 F' >&3
+      head -n 12 <&3 | grep -vx OK
+    else
+      echo 'a meter or a point was refused'
+    fi
 
 prints
 
-    OK point=1
-    OK point=2
-    OK point=3
     OK test=1 points=3
     OK output=steady voltage=230.000 current=0.250 phase=0.000 power=57.500000 reference=20908 run=3 remaining=213.380 test=1 point=2
     OK points=3 lines=3
@@ -70,6 +71,10 @@ During a point's first run, there are no readings to keep. `NEXT` then leaves ev
 A command is one line. Its reply is `OK` with any `name=value` fields, or `ERR`, a word from [src/refusal.stet](src/refusal.stet) and an explanation. A reply that ends in `lines=N` is followed by N lines. A refused command changes nothing, and an unknown one also closes the connection.
 
 **A command needs its newline.** If you close your sending side partway through a line, that line doesn't run, since it may have been cut short. Unless it's blank, it gets `ERR incomplete` after the earlier replies, and then the connection closes.
+
+You can send many commands in one batch, with two cautions:
+- **A batch goes on after a refusal.** If a `POINT` is refused, a `TEST` later in the batch runs without it, and a meter that's bad at that point can pass. So check that every reply is `OK` before you send `TEST`, as the example above does.
+- **A command is sure to have run only once you've read its reply.** If you close the socket sooner, a long batch may run only in part, so read every reply before closing. Closing only the sending side is safe.
 
 | Command | What it does |
 |-|-|

@@ -42,6 +42,18 @@ test "a command with bad arguments leaves the connection open" with scenarios {
   })
 }
 
+test "a batch goes on after a refusal, so a test runs without a refused point" with scenarios {
+  with_server(() => {
+    batch = "CONNECT F 1000 60 1\nPOINT 230 5 0\nPOINT 230 5 60 1,0\nTEST\n"
+    expect send("a", batch).lines() == [
+      "OK",
+      "OK point=1",
+      "ERR value an argument is malformed or out of range",
+      "OK test=1 points=1",
+    ]
+  })
+}
+
 test "nothing runs after a line that isn't a command, or is too long" with scenarios {
   with_server(() => {
     unknown = write_bytes("a", "EAT pears\nCONNECT A 1000 60 1\n", 1s)

@@ -60,6 +60,25 @@ fn try_many_callers(port: net.Port) {
   if results.any(lines => lines != results[0]) { panic("callers got different results") }
 }
 
+// A caller that closes only its sending side gets every reply, so the whole batch has run.
+fn try_long_batch(port: net.Port) {
+  socket = net.connect("127.0.0.1", port)
+  var bench = listener.wrap_outgoing(socket.id(), 30s)
+  _ = ask(edit bench, "RESET")
+  row = List.filled_by(row_size, i => "CONNECT {i.zero_pad(16)} 1000 60 1\n")
+  bench.send("{row.join("")}POINT 230 5 0\nTEST\n")
+  bench.flush()
+  Net.shutdown(socket)
+
+  var replies = List<Text>()
+  loop {
+    replies.push(bench.read_line(1024).utf8_lossy() catch :closed { break })
+  }
+
+  expected = List<Text>.filled(row_size, "OK") + ["OK point=1", "OK test=1 points=1"]
+  if replies != expected { panic("a long batch got other replies") }
+}
+
 fn main() {
   program = Env.get("PROGRAM") else panic("PROGRAM isn't set")
   port = settings.port("PORT") else panic("PORT isn't set")
@@ -70,5 +89,6 @@ fn main() {
 
   try_the_extremes(port)
   try_many_callers(port)
+  try_long_batch(port)
   if exec.stop(server, :term, 10s) is not :exited(0) { panic("the server didn't stop cleanly") }
 }
