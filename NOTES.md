@@ -1,7 +1,7 @@
 # Notes
 
 ## Open questions
-- What should `NEXT` do during a point's first run, when no meter has a reading there yet? We move on, and report every meter as `unsure` at that point, with `run=none error=none uncertainty=none`. So by rule 7, no meter passes that test. We could refuse `NEXT` until the first run ends, but then only an abort would get past a slow first run.
+None.
 
 ## Rules that must always hold
 1. A flash that comes while the source is settling never counts toward my result.
@@ -31,6 +31,8 @@
 - Percentages have up to four decimal places, and volts, amps, degrees, seconds and factors up to three. A finer number is refused, and not rounded.
 - After `NEXT`, `RESULT` or `REPORT`, a number above 9223372036854775807 counts as malformed, and gets `ERR value`.
 - The row holds 256 meters, and the last 1,000 runs are kept, counting aborted ones.
+- After a restart, runs and tests are numbered from 1 again.
+- The server starts even with less than the 192 MB that README.md asks for.
 - The plan can be changed during a run that isn't a test's. It doesn't stop a weak meter from being connected, though `TEST` is then refused.
 - No result or report is dropped early to make room. `RUN` and `TEST` get `no_memory` ahead of their other refusals, except during a test, when they get `busy`. `TEST` needs room for three runs at every point, so `NEXT` never gets `no_memory`.
 - A blank line gets no reply. A line of over 1,024 bytes gets `ERR too_long`, a caller that there's no room for gets `ERR crowded`, and both are disconnected. So is a caller that's silent for a day, or for a minute partway through a line.

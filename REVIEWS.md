@@ -1,5 +1,7 @@
 # Reviews
 
+The owner has since answered questions 1 to 8 below. README.md and NOTES.md say what holds today.
+
 ## 2027-01-08, at 23f3bc0 (after `NEXT` was added)
 
 **No bug found.**
