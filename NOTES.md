@@ -1,24 +1,20 @@
 # Notes
 
-## Open questions
-None.
-
 ## Rules that must always hold
 1. A flash that comes while the source is settling never counts toward my result.
 2. My meter passes only when its error plus the uncertainty is inside its limit.
 3. The current is never above the rating of any meter that's connected.
 4. My meter's true error is within the reported uncertainty of the reported error, so a bad meter never passes and a good one never fails.
 5. A run is long enough to give every meter the uncertainty that I asked for.
-6. A result comes from one steady load that ran for its whole time.
+6. A result comes from one steady load that ran for its whole time. Nothing from a run that was cut short, by `NEXT` or otherwise, appears in a result or a report.
 7. My meter passes a test only if it passed every point of the plan, against that point's limit.
 8. A test gives the same report whether its time passes in one step or in many.
 9. Every rule that holds for my own runs holds for a test's runs.
 10. A test that starts is able to end.
 11. My finished report is kept, unchanged, until ten later tests have finished.
-12. Nothing from a run that `NEXT` cut short appears in a result or a report.
-13. `NEXT` never changes a reading that my meter has already passed or failed.
-14. A `NEXT` that names a point never leaves any other point.
-15. A line without its newline never runs.
+12. `NEXT` never changes a reading that my meter has already passed or failed.
+13. A `NEXT` that names a point never leaves any other point.
+14. A line without its newline never runs.
 
 ## Other rules
 - A meter whose rating is below the set current can't be connected, even with the output off.
@@ -31,11 +27,9 @@ None.
 - Percentages have up to four decimal places, and volts, amps, degrees, seconds and factors up to three. A finer number is refused, and not rounded.
 - After `NEXT`, `RESULT` or `REPORT`, a number above 9223372036854775807 counts as malformed, and gets `ERR value`.
 - The row holds 256 meters, and the last 1,000 runs are kept, counting aborted ones.
-- After a restart, runs and tests are numbered from 1 again.
-- The server starts even with less than the 192 MB that README.md asks for.
 - The plan can be changed during a run that isn't a test's. It doesn't stop a weak meter from being connected, though `TEST` is then refused.
 - No result or report is dropped early to make room. `RUN` and `TEST` get `no_memory` ahead of their other refusals, except during a test, when they get `busy`. `TEST` needs room for three runs at every point, so `NEXT` never gets `no_memory`.
-- A blank line gets no reply. A line of over 1,024 bytes gets `ERR too_long`, a caller that there's no room for gets `ERR crowded`, and both are disconnected. So is a caller that's silent for a day, or for a minute partway through a line.
-- A last line with no newline has the same limit of 1,024 bytes, not counting a final carriage return. Over that, it gets `ERR too_long`, even if it's blank.
-- A caller whose unread replies have backed up for a minute is disconnected, and the rest of its commands don't run.
-- When there's no room, a caller that has yet to send its first line, or has spent over a minute on one, can lose its place to a new one. An idle one that has sent a line keeps its place.
+- A blank line gets no reply.
+- A line may have 1,024 bytes, not counting a final carriage return or its newline. A longer one gets `ERR too_long`, even if it's blank or has no newline, and its caller is disconnected.
+- A caller is disconnected once it has been silent for a day, or for a minute partway through a line. So is one whose unread replies have backed up for a minute, and the rest of its commands don't run.
+- When there's no room, a new caller can take the place of one that has yet to send its first line, or has spent over a minute on one. An idle caller that has sent a line keeps its place, and the new one gets `ERR crowded` and is disconnected.

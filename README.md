@@ -23,9 +23,9 @@ prints
     serial=A flashes=3 counts=2990 error=0.3344 uncertainty=0.0337 limit=1.0000 verdict=pass
     serial=B flashes=12 counts=3742 error=0.2138 uncertainty=0.0269 limit=0.5000 verdict=pass
 
-All callers share one bench, with no sign-in. A run or a test carries on if its caller disconnects. Nothing is saved when the server stops.
+All callers share one bench, with no sign-in. A run or a test carries on if its caller disconnects. Nothing is saved when the server stops, so after a restart, runs and tests are numbered from 1 again.
 
-Give the server 192 MB, since its results and reports can take 70 MB and its callers half of the whole. With less, a crowd may get callers disconnected, and once results fill the memory, `RUN` and `TEST` get `ERR no_memory` until a restart.
+Give the server 192 MB, since its results and reports can take 70 MB and its callers half of the whole. With less, it still starts, but a crowd may get callers disconnected, and once results fill the memory, `RUN` and `TEST` get `ERR no_memory` until a restart.
 
 ## A whole test plan
 
