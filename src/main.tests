@@ -6,15 +6,16 @@ import server/scenarios { checkpoint, close, send_sigterm, wait, write_bytes }
 
 const address = "127.0.0.1:8090"
 
-fn with_server(speed: Speed = 0, scenario: fn()) {
+fn with_server(speed: Speed = 0, seed: Int = 1, scenario: fn()) {
   scenarios.run(
     main,
-    settings: ["--listen", address, "--speed", "{speed}", "--seed", "1"],
+    settings: ["--listen", address, "--speed", "{speed}", "--seed", "{seed}"],
     scenario,
   )
 }
 
-fn restart_with(flags: Str) {
+// Stops the server first, if it's running.
+fn start_with(flags: Str) {
   arguments: List<Text> = "--listen {address} {flags}".words().map(word => copy word)
   scenarios.start(arguments)
 }
@@ -144,7 +145,7 @@ test "a test carries on by the clock with nobody connected, just as if it were s
     expect skipped.starts_with("OK serial=A ")
     close("a")
 
-    restart_with("--seed 1 --speed 1000")
+    start_with("--seed 1 --speed 1000")
     _ = send("a", "{slow_plan}TEST\n")
     close("a")
     wait(1h)
@@ -199,14 +200,11 @@ test "NEXT is too late for a test that the clock has ended" with scenarios {
   })
 }
 
-fn start_two_point_test() {
-  restart_with("--seed 7 --speed 0")
-  _ = send("a", "CONNECT B 1000 60 1\nCONNECT F 1000 60 1\nPOINT 230 5 0\nPOINT 230 5 60\nTEST\n")
-}
+const two_point_plan = "CONNECT B 1000 60 1\nCONNECT F 1000 60 1\nPOINT 230 5 0\nPOINT 230 5 60\n"
 
 test "a NEXT that's too late for its point leaves the next one alone" with scenarios {
-  with_server(() => {
-    start_two_point_test()
+  with_server(seed: 7, () => {
+    _ = send("a", "{two_point_plan}TEST\n")
     expect send("a", "SKIP 66.319\nNEXT 1\n").starts_with("OK\nERR wrong_point ")
     expect send("a", "STATUS\n").ends_with(" run=3 remaining=26.437 test=1 point=2\n")
     expect send("a", "SKIP 1000\nREPORT 1\n").lines() == [
@@ -219,8 +217,8 @@ test "a NEXT that's too late for its point leaves the next one alone" with scena
 }
 
 test "two callers who name the same point move the test on once" with scenarios {
-  with_server(() => {
-    start_two_point_test()
+  with_server(seed: 7, () => {
+    _ = send("a", "{two_point_plan}TEST\n")
     expect send("a", "SKIP 20\nnext 1\nRESULT 2\n").starts_with("OK\nOK\nERR aborted ")
     expect send("b", "NEXT 1\n").starts_with("ERR wrong_point ")
     expect send("b", "STATUS\n")
@@ -321,7 +319,7 @@ test "wherever a batch is cut, its whole lines run and its caller hears of the r
     replies = write_bytes("a", sent[..end_of_lines], 1s).bytes().utf8_lossy()
     answers = send("a", questions)
 
-    restart_with("--seed 1 --speed 0")
+    start_with("--seed 1 --speed 0")
     expect send_and_finish(sent) == replies + refusal
     expect send("b", questions) == answers
   })
@@ -431,7 +429,7 @@ test "a caller that takes minutes over a line gives way to a new one" with scena
 // ## Options
 
 fn result_with(flags: Str) -> Text {
-  restart_with(flags)
+  start_with(flags)
   _ = send("a", "CONNECT B 3200 5 2\nCONNECT C 500 100 10\n{light_load}RUN 0.0002\nSKIP 10000000\n")
   reply = send("a", "RESULT 1\n")
   close("a")
@@ -440,7 +438,7 @@ fn result_with(flags: Str) -> Text {
 }
 
 test "a seed repeats its meters, and another seed makes others" with scenarios {
-  with_server(() => {
+  scenarios.run(main, autostart: false, () => {
     first = result_with("--seed 7")
     expect result_with("--seed 7") == first
     expect result_with("--seed 8") != first
@@ -448,12 +446,12 @@ test "a seed repeats its meters, and another seed makes others" with scenarios {
 }
 
 test "without a seed, each start makes other meters" with scenarios {
-  with_server(() => { expect result_with("") != result_with("") })
+  scenarios.run(main, autostart: false, () => { expect result_with("") != result_with("") })
 }
 
 test "without a speed, the bench runs in real time" with scenarios {
-  with_server(() => {
-    restart_with("")
+  scenarios.run(main, autostart: false, () => {
+    start_with("")
     _ = send("a", light_load)
     wait(2s)
     expect send("a", "RUN\n") == "OK run=1 remaining=3903.000\n"
