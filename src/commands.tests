@@ -19,6 +19,46 @@ fn field(reply: Str, name: Str) -> Text {
   word[name.size + 1..]
 }
 
+// ## Numbers
+
+test "a decimal may have a sign, an exponent or extra zeros, and is never rounded" {
+  var bench = Bench(7)
+  for line in [
+    "VOLTAGE 1e3",
+    "VOLTAGE 120.0000",
+    "VOLTAGE 2.300000E+02",
+    "CURRENT +5",
+    "PHASE -.5",
+  ] {
+    expect bench.send(line) == "OK"
+  }
+
+  expect bench.send("VOLTAGE 1e-4") fails :value
+  expect bench.send("STATUS")
+    == "OK output=off voltage=230.000 current=5.000 phase=-0.500 power=0.000000 reference=0"
+      + " run=none"
+}
+
+test "a whole number is digits alone" {
+  var bench = Bench(7)
+  for constant in ["1e3", "+1000", "1000.0"] {
+    expect bench.send("CONNECT A {constant} 60 1") fails :value
+  }
+
+  expect bench.send("RESULT +1") fails :value
+  expect bench.send("CONNECT A 01000 6e1 .5") == "OK"
+  expect bench.send("METERS")
+    == "OK lines=1\nserial=A constant=1000 rating=60.000 limit=0.5000 flashes=0"
+}
+
+test "the largest whole number is read, and the next is malformed" {
+  var bench = Bench(7)
+  expect bench.send("RESULT 9223372036854775807") fails :no_run
+  expect bench.send("REPORT 9223372036854775807") fails :no_test
+  expect bench.send("NEXT 9223372036854775807") fails :not_testing
+  expect bench.send("{each("RESULT", "REPORT", "NEXT")} 9223372036854775808") fails :value
+}
+
 // ## The row
 
 test "meters are listed in the order that they were connected" {
@@ -44,6 +84,28 @@ test "the row holds 256 meters" {
   var bench = Bench(seed)
   for i in 0..256 { expect bench.send("CONNECT M{i} 1000 60 1") == "OK" }
   expect bench.send("CONNECT extra 1000 60 1") fails :row_full
+}
+
+test "a meter needs the output off, a new serial, a place and enough rating, in that order" {
+  var bench = Bench(7)
+  _ = bench.send("CURRENT 10")
+  for i in 1..=256 { expect bench.send("CONNECT M{i} 1000 60 1") == "OK" }
+  expect bench.send("CONNECT M1 1000 5 1") fails :duplicate
+  expect bench.send("CONNECT X 1000 5 1") fails :row_full
+  expect bench.send("OUTPUT ON\nCONNECT M1 1000 5 1") fails :live
+  expect bench.send("OUTPUT OFF\nDISCONNECT M1\nCONNECT X 1000 5 1") fails :overcurrent
+}
+
+test "a meter that's connected again goes to the end of the row, and counts from zero" {
+  var bench = Bench(7)
+  _ = bench.send("CONNECT A 1000 60 1\nCONNECT B 1000 60 1\nVOLTAGE 230\nCURRENT 5")
+  expect field(bench.send("OUTPUT ON\nSKIP 3601\nOUTPUT OFF\nMETERS"), "flashes") == "1160"
+  expect field(bench.send("DISCONNECT A\nCONNECT A 1000 60 1\nSTATUS"), "reference") == "1150000"
+  expect bench.send("METERS") == """
+    OK lines=2
+    serial=B constant=1000 rating=60.000 limit=1.0000 flashes=1145
+    serial=A constant=1000 rating=60.000 limit=1.0000 flashes=0
+    """
 }
 
 test "the row can't be changed while the output is on" {

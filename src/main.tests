@@ -43,6 +43,27 @@ test "a command with bad arguments leaves the connection open" with scenarios {
   })
 }
 
+test "a refusal is sent with its word and its explanation" with scenarios {
+  with_server(seed: 7, () => {
+    for (line, reply) in [
+      ("RUN", "ERR row_empty no meter is connected"),
+      ("RESULT 1", "ERR no_run there is no such run, or it's too old"),
+      ("CONNECT B 1000 60 1", "OK"),
+      ("TEST", "ERR plan_empty the plan has no points"),
+      ("RUN", "ERR no_power the output is off, or the load has no active power"),
+      ("POINT 230 5 0", "OK point=1"),
+      ("TEST", "OK test=1 points=1"),
+      ("DISCONNECT B", "ERR live turn the output off before changing the row"),
+      ("RESULT 1", "ERR running that run hasn't finished"),
+      ("NEXT 2", "ERR wrong_point the test isn't at that point"),
+      ("ABORT", "OK"),
+      ("RESULT 1", "ERR aborted that run was aborted"),
+    ] {
+      expect send("a", "{line}\n") == "{reply}\n"
+    }
+  })
+}
+
 test "a batch goes on after a refusal, so a test runs without a refused point" with scenarios {
   with_server(() => {
     batch = "CONNECT F 1000 60 1\nPOINT 230 5 0\nPOINT 230 5 60 1,0\nTEST\n"
@@ -442,6 +463,17 @@ test "a seed repeats its meters, and another seed makes others" with scenarios {
     first = result_with("--seed 7")
     expect result_with("--seed 7") == first
     expect result_with("--seed 8") != first
+  })
+}
+
+test "two odd seeds make different meters" with scenarios {
+  (seed, reading) = each(
+    (1, "flashes=158 counts=157129 error=0.5543 uncertainty=0.0008 limit=1.0000 verdict=pass"),
+    (3, "flashes=156 counts=157603 error=-1.0171 uncertainty=0.0008 limit=1.0000 verdict=fail"),
+  )
+  with_server(seed: seed, () => {
+    _ = send("a", "CONNECT A 1000 60 1\nVOLTAGE 230\nCURRENT 5\nOUTPUT ON\nRUN 0.001\nSKIP 1000\n")
+    expect send("a", "RESULT 1\n").ends_with("\nserial=A {reading}\n")
   })
 }
 
