@@ -108,7 +108,7 @@ pub fn Bench.start_test(edit self) -> Int {
     @has_started_test(old self) and result == @history.next_number
   }
 
-  if @rig.progress() is not none { fail Refusal.busy }
+  if @rig.run_progress() is not none { fail Refusal.busy }
   if @rig.meters.is_empty() { fail Refusal.row_empty }
   if @plan.is_empty() { fail Refusal.plan_empty }
   if not @plan.all(point => @rig.can_take(point.load)) { fail Refusal.overcurrent }
@@ -142,7 +142,7 @@ pub fn Bench.advance(edit self, elapsed: Seconds) {
   }
 
   var left = elapsed
-  while @is_testing() and @rig.progress() is some(run) and run.time_left <= left {
+  while @is_testing() and @rig.run_progress() is some(run) and run.time_left <= left {
     decreases @most_runs_left()
     invariant @has_measured_on_from(old self)
     invariant every end: Bench {
@@ -192,10 +192,10 @@ fn Bench.finish_run(edit self) {
   claim @most_runs_left() < (old self).most_runs_left()
   claim if @is_testing() { identical(@history, old @history) }
 
-  run = @rig.progress() else panic("a test always has a run in progress")
+  run = @rig.run_progress() else panic("a test always has a run in progress")
   var sequence = @sequence.take() else panic("a test is in progress")
   @rig.advance(run.time_left)
-  sequence.record(run.number, @rig.report(run.number))
+  sequence.record_run(run.number, @rig.run_result(run.number))
 
   // Without this step, the proof takes a minute.
   prove sequence.report.is_true_of(@rig.meters, @plan)
@@ -239,9 +239,9 @@ spec fn Bench.is_running(self, sequence: Sequence) -> Bool {
   point = @plan.get(sequence.points_done()) else return false
   terms = Terms { factor: point.factor, precision: :of_limit(sequence.share) }
   @rig.run is some(run)
-    and run.report.load == point.load
-    and run.report.factor == point.factor
-    and is_sound(run.report.readings, @rig.meters, terms)
+    and run.result.load == point.load
+    and run.result.factor == point.factor
+    and is_sound(run.result.readings, @rig.meters, terms)
 }
 
 spec fn Bench.most_runs_left(self) -> Int {

@@ -8,6 +8,7 @@ import ./protocol { Command }
 import ./reading { Reading }
 import ./reference
 import ./refusal { Refusal }
+import ./run { RunResult }
 import ./test_report { PointReport, TestReport }
 import ./timing { Terms }
 import ./units { Energy }
@@ -112,9 +113,9 @@ pub fn carry_out(edit bench: Bench, command: Command) -> Text {
     :abort => bench.abort()
     :reset => bench.reset()
     :result(number) => {
-      report = bench.rig.report(number)
-      lines = report.readings.map(reading => reading_line(reading, report.factor))
-      return "OK {load_fields(report.load)} {listing(lines)}"
+      RunResult { load, factor, readings } = bench.rig.run_result(number)
+      lines = readings.map(reading => reading_line(reading, factor))
+      return "OK {load_fields(load)} {listing(lines)}"
     }
     :point(point) => {
       bench.add_point(point)
@@ -168,7 +169,7 @@ fn load_fields(load: Load) -> Text {
 }
 
 fn run_fields(bench: Bench) -> Text {
-  progress = bench.rig.progress() else return "run=none"
+  progress = bench.rig.run_progress() else return "run=none"
   "run={progress.number} remaining={progress.time_left}"
 }
 

@@ -305,9 +305,9 @@ test "a run reaches its target after any commands" (
   bench.abort()
   if bench.rig.meters.is_empty() or bench.rig.source.steady_power == 0 { return }
   bench.start_run(target)
-  progress = bench.rig.progress() else panic("a run has just started")
+  progress = bench.rig.run_progress() else panic("a run has just started")
   bench.advance(progress.time_left)
-  for reading in bench.rig.report(progress.number).readings {
+  for reading in bench.rig.run_result(progress.number).readings {
     expect reading.uncertainty <= target
     expect reading.error.abs() <= reading.plate.limit * 2 + reading.uncertainty
   }

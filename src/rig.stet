@@ -6,7 +6,7 @@ import ./meter { Meter }
 import ./nameplate { Nameplate, Serial }
 import ./reading { Reading }
 import ./refusal { Refusal }
-import ./run { is_sound, Report, Run }
+import ./run { is_sound, RunResult, Run }
 import ./source { Source }
 import ./timing { Terms }
 import ./units { Seconds }
@@ -19,7 +19,7 @@ pub type Rig {
   pub readonly meters: List<Meter> = [],
   pub readonly source: Source = Source(),
   pub readonly run: Run? = none,
-  history: History<Report> = History(runs_kept),
+  history: History<RunResult> = History(runs_kept),
 }
   // The current is never above the rating of any meter that's connected.
   claim every meter in @meters { @source.load.current <= meter.plate.rating }
@@ -29,14 +29,14 @@ pub type Rig {
 
   // While the source is settling, none of the flashes that count has come yet.
   claim if @run is some(run) and @source.settling_left > 0 {
-    every reading in run.report.readings { reading.train.first > @source.delivered }
+    every reading in run.result.readings { reading.train.first > @source.delivered }
   }
 
-  // For as long as a run lasts, the source gives the load that its report names.
+  // For as long as a run lasts, the source gives the load that its result names.
   claim if @run is some(run) { run.keeps_step_with(@source) }
 
-  // A run's report is true of the row, at the load that it names.
-  claim if @run is some(run) { run.report.is_true_of(@meters) }
+  // A run's result is true of the row, at the load that it names.
+  claim if @run is some(run) { run.result.is_true_of(@meters) }
 
   // Every meter has the error that belongs to the load that's set.
   claim every meter in @meters { meter.is_driven_at(@source.load) }
@@ -122,7 +122,7 @@ pub fn Rig.set_output(edit self, is_on: Bool) {
 
 // ## Runs
 
-pub data Progress { number: Int, time_left: Seconds }
+pub data RunProgress { number: Int, time_left: Seconds }
 
 pub fn Rig.start_run(edit self, terms: Terms) {
   claim succeeds == (old @run is none and not @meters.is_empty() and @source.steady_power > 0)
@@ -132,7 +132,7 @@ pub fn Rig.start_run(edit self, terms: Terms) {
 
   // No flash from before the run counts.
   claim if succeeds and @run is some(run) {
-    every reading in run.report.readings { reading.train.first > @source.delivered }
+    every reading in run.result.readings { reading.train.first > @source.delivered }
   }
 
   if @run is not none { fail Refusal.busy }
@@ -153,35 +153,35 @@ pub fn Rig.advance(edit self, elapsed: Seconds) {
   // A run ends exactly when its time is up, and by then each flash that it counts has come.
   claim if old @run is some(run) { (@run is none) == (elapsed >= run.time_left) }
   claim if old @run is some(run) and @run is none {
-    every reading in run.report.readings { reading.train.last <= @source.delivered }
+    every reading in run.result.readings { reading.train.last <= @source.delivered }
   }
 
   claim @has_run_for(old self, elapsed)
 
   @source.advance(elapsed)
-  Run { report, time_left } = @run.take() else return
+  Run { result: run_result, time_left } = @run.take() else return
   if elapsed < time_left {
-    @run = Run { report, time_left: time_left - elapsed }
+    @run = Run { result: run_result, time_left: time_left - elapsed }
   } else {
-    @history.record(:finished(report))
+    @history.record(:finished(run_result))
   }
 }
 
 // Returns none if no run is in progress.
-pub fn Rig.progress(self) -> Progress? {
-  @run.map(run => Progress { number: @history.next_number, time_left: run.time_left })
+pub fn Rig.run_progress(self) -> RunProgress? {
+  @run.map(run => RunProgress { number: @history.next_number, time_left: run.time_left })
 }
 
-pub fn Rig.report(self, number: Int) -> Report {
-  claim if @history.outcome(number) is some(:finished(report)) {
-    succeeds and result == report
+pub fn Rig.run_result(self, number: Int) -> RunResult {
+  claim if @history.outcome(number) is some(:finished(run_result)) {
+    succeeds and result == run_result
   } else {
     fails
   }
 
-  if @progress()?.number == number { fail Refusal.running }
+  if @run_progress()?.number == number { fail Refusal.running }
   match @history.outcome(number) {
-    some(:finished(report)) => report
+    some(:finished(run_result)) => run_result
     some(:aborted) => fail Refusal.aborted
     none => fail Refusal.no_run
   }
@@ -212,16 +212,16 @@ pub spec fn Rig.has_started_run(self, earlier: Rig, terms: Terms) -> Bool {
   earlier.run is none
     and @history.next_number == earlier.history.next_number
     and @run is some(run)
-    and run.report.factor == terms.factor
-    and is_sound(run.report.readings, @meters, terms)
+    and run.result.factor == terms.factor
+    and is_sound(run.result.readings, @meters, terms)
 }
 
-// A run's report is held until its time is up, and is then kept under its number.
+// A run's result is held until its time is up, and is then kept under its number.
 pub spec fn Rig.has_run_for(self, earlier: Rig, elapsed: Seconds) -> Bool {
   match earlier.run {
     none => @has_same_runs_as(earlier)
     some(run) if elapsed >= run.time_left =>
-      @history.has_added(earlier.history, :finished(run.report))
+      @history.has_added(earlier.history, :finished(run.result))
     some(run) => identical(@history, earlier.history)
       and @run == Run { ..run, time_left: run.time_left - elapsed }
   }
@@ -241,7 +241,7 @@ pub spec fn Rig.has_aborted_run_of(self, earlier: Rig) -> Bool {
 pub spec fn Rig.has_given(self, number: Int, place: Int, reading: Reading) -> Bool {
   1 <= number < @history.next_number
     and if @history.outcome(number) is some(outcome) {
-      outcome is :finished(report) and report.readings.get(place) == reading
+      outcome is :finished(run_result) and run_result.readings.get(place) == reading
     }
 }
 

@@ -7,20 +7,20 @@ import ./source { Source }
 import ./timing { Terms }
 import ./units { Seconds, Window }
 
-pub data Report { load: Load, factor: Factor, readings: List<Reading> }
+pub data RunResult { load: Load, factor: Factor, readings: List<Reading> }
 
-// Nothing that affects the flashes can change during a run without aborting it. So the report is
+// Nothing that affects the flashes can change during a run without aborting it. So the result is
 // worked out at the start, and held back until the time is up.
-pub data Run { report: Report, time_left: Seconds }
+pub data Run { result: RunResult, time_left: Seconds }
 
 pub fn Run.start(source: Source, meters: [Meter], terms: Terms) -> Run {
   require source.steady_power > 0
   proved require every meter in meters { meter.is_turning_by(source.delivered) }
   proved require every meter in meters { meter.is_driven_at(source.load) }
   claim result.keeps_step_with(source)
-  claim result.report.is_true_of(meters) and result.report.factor == terms.factor
-  claim is_sound(result.report.readings, meters, terms)
-  claim every reading in result.report.readings { reading.train.first > source.delivered }
+  claim result.result.is_true_of(meters) and result.result.factor == terms.factor
+  claim is_sound(result.result.readings, meters, terms)
+  claim every reading in result.result.readings { reading.train.first > source.delivered }
 
   duration = timing.duration(meters, terms, source.steady_power)
   readings = measure_row(meters, source.steady_window(duration), proof_only(terms))
@@ -28,8 +28,8 @@ pub fn Run.start(source: Source, meters: [Meter], terms: Terms) -> Run {
     reading_is_true(readings[i], meter, source.load)
   }
 
-  report = Report { load: source.load, factor: terms.factor, readings }
-  Run { report, time_left: source.settling_left + duration }
+  run_result = RunResult { load: source.load, factor: terms.factor, readings }
+  Run { result: run_result, time_left: source.settling_left + duration }
 }
 
 fn measure_row(meters: [Meter], window: Window, terms: ProofOnly<Terms>) -> List<Reading> {
@@ -55,7 +55,7 @@ fn measure_row(meters: [Meter], window: Window, terms: ProofOnly<Terms>) -> List
 pub spec fn Run.keeps_step_with(self, source: Source) -> Bool {
   settled = source.exact_delivered_after(source.settling_left.units)
   end = source.exact_delivered_after(@time_left.units)
-  source.is_on and source.load == @report.load and every reading in @report.readings {
+  source.is_on and source.load == @result.load and every reading in @result.readings {
     (source.settling_left == 0 or settled < reading.train.first) and reading.train.last <= end
   }
 }
@@ -70,19 +70,19 @@ pub spec fn is_sound(readings: [Reading], meters: [Meter], terms: Terms) -> Bool
   }
 }
 
-// Each meter has a reading, which is true of it at the load that the report names.
-pub spec fn Report.is_true_of(self, meters: [Meter]) -> Bool {
+// Each meter has a reading, which is true of it at the load that the result names.
+pub spec fn RunResult.is_true_of(self, meters: [Meter]) -> Bool {
   @readings.size == meters.size
     and every i, meter in meters { @readings[i].is_true_of(meter, @load) }
 }
 
-// A meter that's bad at the reported load never passes, and one that's good there never fails.
-pub proof fn verdicts_are_deserved(report: Report, meters: [Meter], place: Size) {
-  require report.is_true_of(meters), place < meters.size
+// A meter that's bad at the result's load never passes, and one that's good there never fails.
+pub proof fn verdicts_are_deserved(run_result: RunResult, meters: [Meter], place: Size) {
+  require run_result.is_true_of(meters), place < meters.size
 
-  spec limit = meters[place].plate.limit_at(report.factor)
-  spec is_good = meters[place].hidden_error(report.load).abs() < limit.units
-  claim if report.readings[place].verdict(report.factor) returns verdict {
+  spec limit = meters[place].plate.limit_at(run_result.factor)
+  spec is_good = meters[place].hidden_error(run_result.load).abs() < limit.units
+  claim if run_result.readings[place].verdict(run_result.factor) returns verdict {
     if is_good { verdict is not :fail } else { verdict is not :pass }
   }
 }

@@ -2,7 +2,7 @@
 import ./meter { Meter }
 import ./point { Point }
 import ./rig { Rig }
-import ./run { Report }
+import ./run { RunResult }
 import ./test_report { are_from_results_of, are_true_of, Finding, PointReport, TestReport }
 import ./timing { Share }
 
@@ -18,23 +18,23 @@ pub fn Sequence.new() -> Sequence { Sequence {} }
 pub fn Sequence.points_done(self) -> Size { @report.points.size }
 
 // Takes in a finished run, and moves on to a finer one or to the next point.
-pub fn Sequence.record(edit self, number: Int, run: Report) {
-  claim @has_recorded(old self, number, run)
+pub fn Sequence.record_run(edit self, number: Int, run_result: RunResult) {
+  claim @has_recorded_run(old self, number, run_result)
 
-  findings = List.filled_by(run.readings.size, place => {
-    if @findings.get(place) is some(earlier) and not earlier.is_unsure(run.factor) {
+  findings = List.filled_by(run_result.readings.size, place => {
+    if @findings.get(place) is some(earlier) and not earlier.is_unsure(run_result.factor) {
       earlier
     } else {
-      Finding.measured(number, run.readings[place])
+      Finding.measured(number, run_result.readings[place])
     }
   })
 
-  is_in_doubt = findings.any(finding => finding.is_unsure(run.factor))
+  is_in_doubt = findings.any(finding => finding.is_unsure(run_result.factor))
   if is_in_doubt and finer_than(@share) is some(share) {
     @share = share
     @findings = findings
   } else {
-    @finish_point(Point { load: run.load, factor: run.factor }, findings)
+    @finish_point(Point { load: run_result.load, factor: run_result.factor }, findings)
   }
 }
 
@@ -63,22 +63,27 @@ table finer_than(share: Share) -> Share? {
 
 // ## For claims
 
-spec fn Sequence.has_recorded(self, earlier: Sequence, number: Int, run: Report) -> Bool {
+spec fn Sequence.has_recorded_run(
+  self,
+  earlier: Sequence,
+  number: Int,
+  run_result: RunResult,
+) -> Bool {
   has_moved_on = @points_done() == earlier.points_done() + 1
   findings = if has_moved_on { @report.points[earlier.points_done()].findings } else { @findings }
 
   // A meter's finding is its first reading that isn't unsure, or else its last.
-  are_right = findings.size == run.readings.size and every place, finding in findings {
-    if earlier.findings.get(place) is some(first) and not first.is_unsure(run.factor) {
+  are_right = findings.size == run_result.readings.size and every place, finding in findings {
+    if earlier.findings.get(place) is some(first) and not first.is_unsure(run_result.factor) {
       finding == first
     } else {
-      finding == :measured(number, run.readings[place])
+      finding == :measured(number, run_result.readings[place])
     }
   }
 
   // The row runs again just while some meter is unsure, and at most twice.
   if earlier.share is not :thousandth
-      and any finding in findings { finding.is_unsure(run.factor) } {
+      and any finding in findings { finding.is_unsure(run_result.factor) } {
     are_right and @report == earlier.report and @share.divisor == earlier.share.divisor * 10
   } else {
     are_right and has_moved_on and @is_at_first_run()
