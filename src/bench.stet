@@ -167,7 +167,7 @@ pub fn Bench.test_report(self, number: Int) -> TestReport {
     fails
   }
 
-  if @test_progress()?.number == number { fail Refusal.test_running }
+  if @test_progress()?.number == number { fail Refusal.test_unfinished }
   match @history.outcome(number) {
     some(:finished(report)) => report
     some(:aborted) => fail Refusal.test_aborted

@@ -208,7 +208,7 @@ fn comma_list(numbers: [Int]) -> Text {
 }
 
 fn meter_report(report: TestReport, serial: Serial) -> Text {
-  place = report.serials().find(serial) else fail Refusal.not_tested
+  place = report.serials().find(serial) else fail Refusal.meter_not_in_report
   lines = List.filled_by(report.points.size, i => finding_line(i + 1, report.points[i], place))
   "OK serial={serial} verdict={report.verdict(place).name} {listing(lines)}"
 }

@@ -186,7 +186,7 @@ fn running_bench() -> Bench {
 test "a result is held back until the run's time is up" {
   var bench = running_bench()
   expect bench.send("SKIP 5.902\nSTATUS").ends_with(" run=1 remaining=0.001")
-  expect bench.send("RESULT 1") fails :running
+  expect bench.send("RESULT 1") fails :run_unfinished
   expect bench.send("SKIP 0.001\nSTATUS").ends_with(" run=none")
   expect bench.send("RESULT 1") == """
     OK voltage=240.000 current=15.000 phase=0.000 lines=1
@@ -226,7 +226,7 @@ test "a run that's cut short has no result, and its number isn't used again" {
   var bench = running_bench()
   expect bench.send("SKIP 5.902\n{each("ABORT", "OUTPUT OFF")}") == "OK"
   expect field(bench.send("OUTPUT ON\nRUN"), "run") == "2"
-  expect bench.send("SKIP 60\nRESULT 1") fails :aborted
+  expect bench.send("SKIP 60\nRESULT 1") fails :run_aborted
 }
 
 test "an abort leaves the source as it was, whether or not there's a run" {
@@ -250,7 +250,7 @@ test "a reset clears the bench in the middle of a run, and keeps earlier results
     == "OK output=off voltage=0.000 current=0.000 phase=0.000 power=0.000000 reference=5000 run=none"
   expect bench.send("METERS") == "OK lines=0"
   expect bench.send("RESULT 1") == reply
-  expect bench.send("RESULT 2") fails :aborted
+  expect bench.send("RESULT 2") fails :run_aborted
 }
 
 test "the last thousand runs are kept" {
@@ -415,7 +415,7 @@ test "a test that's cut short switches off, and keeps its finished runs" {
   expect bench.send("TEST\nSKIP 70\n{stop}\nSTATUS") == "{switched_off} reference=20908 run=none"
   expect bench.send("REPORT 1") fails :test_aborted
   expect bench.send("REPORT 2") fails :no_test
-  expect bench.send("RESULT 3") fails :aborted
+  expect bench.send("RESULT 3") fails :run_aborted
   expect field(bench.send("RESULT 2"), "lines") == "3"
   if stop != "RESET" { expect bench.send("TEST") == "OK test=2 points=3" }
 }
@@ -446,7 +446,7 @@ test "a report has each meter's first sure reading at each point" {
 
 test "a report is held back until the last run's time is up" {
   var bench = planned_bench()
-  expect bench.send("TEST\nSKIP 14.219\nSKIP 52.1\nSKIP 243.497\nREPORT 1") fails :test_running
+  expect bench.send("TEST\nSKIP 14.219\nSKIP 52.1\nSKIP 243.497\nREPORT 1") fails :test_unfinished
   expect bench.send("SKIP 0.001") == "OK"
   bench.expect_first_report()
 }
@@ -500,7 +500,7 @@ test "a report outlasts its row, its plan and its runs, until ten more tests hav
   for _ in 0..10 {
     _ = bench.send("TEST")
     bench.expect_first_report()
-    expect bench.send("REPORT 1 Z") fails :not_tested
+    expect bench.send("REPORT 1 Z") fails :meter_not_in_report
     _ = bench.send(ending)
   }
 
@@ -552,7 +552,7 @@ test "NEXT aborts the run, keeps the readings so far and starts the next point" 
     == "OK output=settling voltage=230.000 current=0.250 phase=0.000 power=28.750000"
       + " reference=6069 run=3 remaining=217.061 test=1 point=2"
   expect bench.send("RESULT 1").count("\nserial=") == 3
-  expect bench.send("RESULT 2") fails :aborted
+  expect bench.send("RESULT 2") fails :run_aborted
   expect field(bench.send("SKIP 1000\nPLAN"), "lines") == "3"
   expect bench.send("REPORT 1") == """
     OK points=3 lines=3
@@ -573,7 +573,7 @@ test "NEXT at the last point ends the test, with its report" {
   for serial in ["B", "F", "P17"] { _ = bench.send("CONNECT {serial} 1000 60 1") }
   expect bench.send("POINT 230 5 0\nTEST\nSKIP 100\nnext") == "OK"
   expect bench.send("STATUS") == "{switched_off} reference=31625 run=none"
-  expect bench.send("RESULT 3") fails :aborted
+  expect bench.send("RESULT 3") fails :run_aborted
   for (serial, run, error, verdict) in [
     ("B", "1", "-0.3653", "pass"),
     ("F", "2", "0.9655", "pass"),
@@ -636,7 +636,7 @@ test "NEXT in a point's first run leaves no reading there, so no meter passes th
   // The second point's run has just started, is settling, is counting, or has a millisecond to go.
   time = each("66.319", "67", "100", "283.379")
   expect bench.send("TEST\nSKIP {time}\nNEXT") == "OK"
-  expect bench.send("SKIP 1000\nRESULT 3") fails :aborted
+  expect bench.send("SKIP 1000\nRESULT 3") fails :run_aborted
   expect bench.send("REPORT 1").lines()[1..3]
     == ["serial=B verdict=unsure failed=none unsure=2", "serial=D verdict=fail failed=1 unsure=2"]
   expect bench.send("REPORT 1 F").lines()[2]
@@ -868,7 +868,7 @@ fn Bench.cut_run_short(edit self, cut: u8) {
   remaining = Thousandths.read(field(status, "remaining")) else panic("not a time")
   @advance(remaining.div(256, :down) * Int(cut))
   expect @send("NEXT") == "OK"
-  expect @send("RESULT {field(status, "run")}") fails :aborted
+  expect @send("RESULT {field(status, "run")}") fails :run_aborted
 }
 
 // Audits each run at the test's present point. Returns what each meter's report should say of it.

@@ -64,6 +64,15 @@ test "a refusal is sent with its word and its explanation" with scenarios {
   })
 }
 
+test "a full row and a full plan are each refused with their own word" with scenarios {
+  with_server(() => {
+    row = List.filled_by(257, i => "CONNECT M{i} 1000 60 1\n")
+    expect send("a", row.join("")).ends_with("OK\nERR row_full the row has no free place\n")
+    expect send("a", "POINT 230 5 0\n".repeat(33))
+      .ends_with("OK point=32\nERR plan_full the plan has no room for another point\n")
+  })
+}
+
 test "a batch goes on after a refusal, so a test runs without a refused point" with scenarios {
   with_server(() => {
     batch = "CONNECT F 1000 60 1\nPOINT 230 5 0\nPOINT 230 5 60 1,0\nTEST\n"

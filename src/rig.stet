@@ -179,10 +179,10 @@ pub fn Rig.run_result(self, number: Int) -> RunResult {
     fails
   }
 
-  if @run_progress()?.number == number { fail Refusal.running }
+  if @run_progress()?.number == number { fail Refusal.run_unfinished }
   match @history.outcome(number) {
     some(:finished(run_result)) => run_result
-    some(:aborted) => fail Refusal.aborted
+    some(:aborted) => fail Refusal.run_aborted
     none => fail Refusal.no_run
   }
 }

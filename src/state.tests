@@ -304,7 +304,7 @@ fn PlainBench.status(self) -> Text {
 }
 
 fn send(line: Str) -> Text {
-  carry_out(protocol.parse(line)) catch refusal { "ERR {refusal.word()}" }
+  carry_out(protocol.parse(line)) catch refusal { "ERR {refusal.word}" }
 }
 
 fn expect_same_as(plain: PlainBench) {

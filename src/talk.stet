@@ -51,11 +51,15 @@ fn refuse_leftover(edit connection: listener.Connection) {
   if not leftover.utf8_lossy().is_blank() { connection.send("{Refusal.incomplete.reply()}\n") }
 }
 
+// These are constants so that turning a caller away needs no memory.
+const crowded_goodbye = "{Refusal.crowded.reply()}\n"
+const too_long_goodbye = "{Refusal.too_long.reply()}\n"
+
 // The listener calls this whenever a connection ends, unless handle_connection returned normally.
 pub fn send_goodbye(socket: net.Conn, reason: listener.EndReason) {
   match reason {
-    :full => _ = Net.write(socket, "ERR crowded there are too many connections\n")
-    :too_long => _ = Net.write(socket, "ERR too_long the line is too long\n")
+    :full => _ = Net.write(socket, crowded_goodbye)
+    :too_long => _ = Net.write(socket, too_long_goodbye)
     :draining | :idle | :stopped(_) | :closed | :aborted => {}
   }
 }
