@@ -148,4 +148,4 @@ That no number overflows or leaves its range is checked at run time, and tested 
 
 ## The code
 
-In src/, a line goes through talk, protocol, state and commands to bench, which has the plan and runs tests, with sequence, test_report and test_history. It drives rig, which has the rules for the source, the row and each run. Below that, source, meter, flaws and reference simulate the hardware, and timing, run and reading do the measuring. time_steps is only a proof.
+In src/, a line goes through talk, protocol, state and commands to bench, which has the plan and runs tests, with sequence, test_report and test_history. It drives rig, which has the rules for the source, the row and each run. Below that, source, meter, flaws and reference simulate the hardware, and timing, run and reading do the measuring, whose results run_history keeps. time_steps is only a proof.

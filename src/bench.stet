@@ -3,9 +3,9 @@
 part time_steps
 
 import shared_state { Visitor }
-import ./history { Outcome }
 import ./load { Load }
 import ./nameplate { Nameplate, Serial }
+import ./outcome { Outcome }
 import ./point { Point }
 import ./refusal { Refusal }
 import ./rig { Rig }
@@ -22,7 +22,7 @@ pub type Bench {
   pub readonly rig: Rig,
   pub readonly plan: List<Point> = [],
   sequence: Sequence? = none,  // This is none between tests.
-  history: TestHistory = TestHistory(),
+  test_history: TestHistory = TestHistory(),
 }
   claim @plan.size <= 32 and every point in @plan { point.load.power() > 0 }
 
@@ -32,7 +32,7 @@ pub type Bench {
   // No report has a reading from a run that was cut short.
   claim if @sequence is some(sequence) { sequence.is_from_results_of(@rig) }
   claim every number: Int {
-    if @history.outcome(number) is some(:finished(report)) { report.is_from_results_of(@rig) }
+    if @test_history.outcome(number) is some(:finished(report)) { report.is_from_results_of(@rig) }
   }
 
   claim every method { @rig.keeps_results_of(old @rig) }
@@ -97,7 +97,7 @@ pub fn Bench.is_testing(self) -> Bool { @sequence is not none }
 // Returns none if no test is in progress.
 pub fn Bench.test_progress(self) -> TestProgress? {
   sequence = try @sequence
-  TestProgress { number: @history.next_number, point: sequence.points_done() + 1 }
+  TestProgress { number: @test_history.next_number, point: sequence.points_done() + 1 }
 }
 
 // Returns the test's number.
@@ -105,7 +105,7 @@ pub fn Bench.start_test(edit self) -> Int {
   claim succeeds
     == (old @rig.run is none and not @plan.is_empty() and (old self).has_row_for_plan())
   claim if succeeds {
-    @has_started_test(old self) and result == @history.next_number
+    @has_started_test(old self) and result == @test_history.next_number
   }
 
   if @rig.run_progress() is not none { fail Refusal.busy }
@@ -113,7 +113,7 @@ pub fn Bench.start_test(edit self) -> Int {
   if @plan.is_empty() { fail Refusal.plan_empty }
   if not @plan.all(point => @rig.can_take(point.load)) { fail Refusal.overcurrent }
   @start_next_run(Sequence())
-  @history.next_number
+  @test_history.next_number
 }
 
 // Aborts the test's run in progress, and goes on from its point with the readings so far.
@@ -151,7 +151,7 @@ pub fn Bench.advance(edit self, elapsed: Seconds) {
 
     invariant if old @sequence is none { identical(self, old self) and left == elapsed }
     invariant @rig.keeps_results_of(old @rig) and @keeps_reports_of(old self)
-    invariant if @is_testing() { identical(@history, old @history) }
+    invariant if @is_testing() { identical(@test_history, old @test_history) }
 
     left -= run.time_left
     @finish_run()
@@ -161,14 +161,14 @@ pub fn Bench.advance(edit self, elapsed: Seconds) {
 }
 
 pub fn Bench.test_report(self, number: Int) -> TestReport {
-  claim if @history.outcome(number) is some(:finished(report)) {
+  claim if @test_history.outcome(number) is some(:finished(report)) {
     succeeds and result == report
   } else {
     fails
   }
 
   if @test_progress()?.number == number { fail Refusal.test_unfinished }
-  match @history.outcome(number) {
+  match @test_history.outcome(number) {
     some(:finished(report)) => report
     some(:aborted) => fail Refusal.test_aborted
     none => fail Refusal.no_test
@@ -190,7 +190,7 @@ fn Bench.start_next_run(edit self, take sequence: Sequence) {
 fn Bench.finish_run(edit self) {
   claim succeeds and @has_measured_on_from(old self)
   claim @most_runs_left() < (old self).most_runs_left()
-  claim if @is_testing() { identical(@history, old @history) }
+  claim if @is_testing() { identical(@test_history, old @test_history) }
 
   run = @rig.run_progress() else panic("a test always has a run in progress")
   var sequence = @sequence.take() else panic("a test is in progress")
@@ -218,7 +218,7 @@ fn Bench.end_test(edit self, take outcome: Outcome<TestReport>) {
   claim succeeds
 
   @sequence = none
-  @history.record(outcome)
+  @test_history.record(outcome)
   @rig.set_output(false)
   @rig.set_load(Load {})
 }
@@ -249,34 +249,37 @@ spec fn Bench.most_runs_left(self) -> Int {
 }
 
 pub spec fn Bench.has_same_tests_as(self, earlier: Bench) -> Bool {
-  @sequence == earlier.sequence and @history.next_number == earlier.history.next_number
+  @sequence == earlier.sequence and @test_history.next_number == earlier.test_history.next_number
 }
 
 pub spec fn Bench.has_started_test(self, earlier: Bench) -> Bool {
   earlier.rig.run is none
-    and @history.next_number == earlier.history.next_number
+    and @test_history.next_number == earlier.test_history.next_number
     and @sequence == Sequence()
 }
 
 // One more test has ended, and has left the output off and the load at zero.
 spec fn Bench.has_ended_test_of(self, earlier: Bench) -> Bool {
   @sequence is none
-    and @history.next_number == earlier.history.next_number + 1
+    and @test_history.next_number == earlier.test_history.next_number + 1
     and not @rig.source.is_on
     and @rig.source.load == Load { voltage: 0, current: 0, phase: 0 }
 }
 
 pub spec fn Bench.has_aborted_any_test_of(self, earlier: Bench) -> Bool {
   if earlier.sequence is none { return @has_same_tests_as(earlier) }
-  @has_ended_test_of(earlier) and @history.has_added(earlier.history, :aborted)
+  @has_ended_test_of(earlier) and @test_history.has_added(earlier.test_history, :aborted)
 }
 
 // Any test is still going, or has left a report that has the whole plan and is true of the row.
 spec fn Bench.has_gone_on_from(self, earlier: Bench) -> Bool {
   if earlier.sequence is none { return @has_same_tests_as(earlier) }
-  if @is_testing() { return @history.next_number == earlier.history.next_number }
+  if @is_testing() {
+    return @test_history.next_number == earlier.test_history.next_number
+  }
+
   @has_ended_test_of(earlier)
-    and @history.outcome(earlier.history.next_number) is some(:finished(report))
+    and @test_history.outcome(earlier.test_history.next_number) is some(:finished(report))
     and report.points.size == @plan.size
     and report.is_true_of(@rig.meters, @plan)
 }
@@ -287,7 +290,7 @@ pub spec fn Bench.has_measured_on_from(self, earlier: Bench) -> Bool {
     and if earlier.sequence is some(before) {
       match @sequence {
         some(after) => after.report.adds_measured_points_to(before.report)
-        none => @history.outcome(earlier.history.next_number) is some(:finished(report))
+        none => @test_history.outcome(earlier.test_history.next_number) is some(:finished(report))
           and report.adds_measured_points_to(before.report)
       }
     }
@@ -298,11 +301,11 @@ pub spec fn Bench.has_left_point_of(self, earlier: Bench) -> Bool {
   before = earlier.sequence else return false
   @has_gone_on_from(earlier) and @rig.has_aborted_run_of(earlier.rig) and match @sequence {
     some(after) => before.is_kept_in(after.report) and after.is_at_first_run()
-    none => @history.outcome(earlier.history.next_number) is some(:finished(report))
+    none => @test_history.outcome(earlier.test_history.next_number) is some(:finished(report))
       and before.is_kept_in(report)
   }
 }
 
 pub spec fn Bench.keeps_reports_of(self, earlier: Bench) -> Bool {
-  @history.keeps_reports_of(earlier.history)
+  @test_history.keeps_reports_of(earlier.test_history)
 }

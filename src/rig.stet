@@ -1,25 +1,24 @@
 // The source, the row and their runs, with their rules. A command that's refused changes nothing.
 import shared_state { Visitor }
-import ./history { History }
 import ./load { Load }
 import ./meter { Meter }
 import ./nameplate { Nameplate, Serial }
 import ./reading { Reading }
 import ./refusal { Refusal }
-import ./run { is_sound, RunResult, Run }
+import ./run { is_sound, Run, RunResult }
+import ./run_history { RunHistory }
 import ./source { Source }
 import ./timing { Terms }
 import ./units { Seconds }
 
 const max_meters = 256
-const runs_kept = 1000
 
 pub type Rig {
   seed: Int,
   pub readonly meters: List<Meter> = [],
   pub readonly source: Source = Source(),
   pub readonly run: Run? = none,
-  history: History<RunResult> = History(runs_kept),
+  run_history: RunHistory = RunHistory(),
 }
   // The current is never above the rating of any meter that's connected.
   claim every meter in @meters { @source.load.current <= meter.plate.rating }
@@ -45,8 +44,6 @@ pub type Rig {
 
   claim every method except [connect, disconnect, reset] { @has_same_row_as(old self) }
 
-  claim @history.capacity == 1000
-
   // Nothing rewrites a result, and only time can finish a run or bring its end nearer.
   claim every method { @keeps_results_of(old self) }
   claim every method except [advance, start_run] {
@@ -57,7 +54,9 @@ pub type Rig {
 
 pub fn Rig.new(seed: Int) -> Rig { Rig { seed } }
 
-pub fn Rig.visit_tables(edit self, edit visitor: Visitor) { @history.visit_tables(edit visitor) }
+pub fn Rig.visit_tables(edit self, edit visitor: Visitor) {
+  @run_history.visit_tables(edit visitor)
+}
 
 // Clears the rig for the next row. Results are kept, since their callers may still want them.
 pub fn Rig.reset(edit self) {
@@ -127,7 +126,7 @@ pub data RunProgress { number: Int, time_left: Seconds }
 pub fn Rig.start_run(edit self, terms: Terms) {
   claim succeeds == (old @run is none and not @meters.is_empty() and @source.steady_power > 0)
   claim if succeeds { @has_started_run(old self, terms) }
-  claim identical(@history, old @history)
+  claim identical(@run_history, old @run_history)
   claim if fails { identical(self, old self) }
 
   // No flash from before the run counts.
@@ -144,7 +143,7 @@ pub fn Rig.start_run(edit self, terms: Terms) {
 pub fn Rig.abort(edit self) {
   claim @run is none and @source == old @source and @meters == old @meters
 
-  if @run.take() is not none { @history.record(:aborted) }
+  if @run.take() is not none { @run_history.record(:aborted) }
 }
 
 pub fn Rig.advance(edit self, elapsed: Seconds) {
@@ -163,24 +162,24 @@ pub fn Rig.advance(edit self, elapsed: Seconds) {
   if elapsed < time_left {
     @run = Run { result: run_result, time_left: time_left - elapsed }
   } else {
-    @history.record(:finished(run_result))
+    @run_history.record(:finished(run_result))
   }
 }
 
 // Returns none if no run is in progress.
 pub fn Rig.run_progress(self) -> RunProgress? {
-  @run.map(run => RunProgress { number: @history.next_number, time_left: run.time_left })
+  @run.map(run => RunProgress { number: @run_history.next_number, time_left: run.time_left })
 }
 
 pub fn Rig.run_result(self, number: Int) -> RunResult {
-  claim if @history.outcome(number) is some(:finished(run_result)) {
+  claim if @run_history.outcome(number) is some(:finished(run_result)) {
     succeeds and result == run_result
   } else {
     fails
   }
 
   if @run_progress()?.number == number { fail Refusal.run_unfinished }
-  match @history.outcome(number) {
+  match @run_history.outcome(number) {
     some(:finished(run_result)) => run_result
     some(:aborted) => fail Refusal.run_aborted
     none => fail Refusal.no_run
@@ -205,12 +204,12 @@ pub spec fn Rig.has_disconnected(self, earlier: Rig, serial: Serial) -> Bool {
 }
 
 pub spec fn Rig.has_same_runs_as(self, earlier: Rig) -> Bool {
-  @run == earlier.run and @history.next_number == earlier.history.next_number
+  @run == earlier.run and @run_history.next_number == earlier.run_history.next_number
 }
 
 pub spec fn Rig.has_started_run(self, earlier: Rig, terms: Terms) -> Bool {
   earlier.run is none
-    and @history.next_number == earlier.history.next_number
+    and @run_history.next_number == earlier.run_history.next_number
     and @run is some(run)
     and run.result.factor == terms.factor
     and is_sound(run.result.readings, @meters, terms)
@@ -221,8 +220,8 @@ pub spec fn Rig.has_run_for(self, earlier: Rig, elapsed: Seconds) -> Bool {
   match earlier.run {
     none => @has_same_runs_as(earlier)
     some(run) if elapsed >= run.time_left =>
-      @history.has_added(earlier.history, :finished(run.result))
-    some(run) => identical(@history, earlier.history)
+      @run_history.has_added(earlier.run_history, :finished(run.result))
+    some(run) => identical(@run_history, earlier.run_history)
       and @run == Run { ..run, time_left: run.time_left - elapsed }
   }
 }
@@ -234,17 +233,17 @@ pub spec fn Rig.has_aborted_any_run_of(self, earlier: Rig) -> Bool {
 
 // Another run may have started since.
 pub spec fn Rig.has_aborted_run_of(self, earlier: Rig) -> Bool {
-  @history.has_added(earlier.history, :aborted)
+  @run_history.has_added(earlier.run_history, :aborted)
 }
 
 // That run has ended. Unless it's too old to be kept, it finished, with this reading at this place.
 pub spec fn Rig.has_given(self, number: Int, place: Int, reading: Reading) -> Bool {
-  1 <= number < @history.next_number
-    and if @history.outcome(number) is some(outcome) {
+  1 <= number < @run_history.next_number
+    and if @run_history.outcome(number) is some(outcome) {
       outcome is :finished(run_result) and run_result.readings.get(place) == reading
     }
 }
 
 pub spec fn Rig.keeps_results_of(self, earlier: Rig) -> Bool {
-  @history.agrees_with(earlier.history)
+  @run_history.keeps_results_of(earlier.run_history)
 }

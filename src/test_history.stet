@@ -1,7 +1,7 @@
 // How the latest tests ended. They're numbered from 1. A report can take hours to make, so only
 // later reports push it out.
-import ./history { Outcome }
 import ./test_report { TestReport }
+import ./outcome { Outcome }
 
 const tests_kept = 10
 

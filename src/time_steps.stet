@@ -26,8 +26,8 @@ spec fn leads_to(start: Bench, time: Seconds, end: Bench) -> Bool {
     after_wait(start.rig, time) is some(waited)
       and identical(end.rig, waited)
       and identical(
-        (end.plan, end.sequence, end.history),
-        (start.plan, start.sequence, start.history),
+        (end.plan, end.sequence, end.test_history),
+        (start.plan, start.sequence, start.test_history),
       )
   }
 }
