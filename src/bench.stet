@@ -27,7 +27,7 @@ pub type Bench {
   claim @plan.size <= 32 and every point in @plan { point.load.power() > 0 }
 
   // A test always has a run in progress, at its present point, and the row can take every point.
-  claim if @sequence is some(sequence) { @can_go_on_with(sequence) and @is_running(sequence) }
+  claim if @sequence is some(sequence) { @row_and_plan_match(sequence) and @run_matches(sequence) }
 
   // No report has a reading from a run that was cut short.
   claim if @sequence is some(sequence) { sequence.is_from_results_of(@rig) }
@@ -97,7 +97,7 @@ pub fn Bench.is_testing(self) -> Bool { @sequence is not none }
 // Returns none if no test is in progress.
 pub fn Bench.test_progress(self) -> TestProgress? {
   sequence = try @sequence
-  TestProgress { number: @test_history.next_number, point: sequence.points_done() + 1 }
+  TestProgress { number: @test_history.next_number, point: sequence.point_number() }
 }
 
 // Returns the test's number.
@@ -116,50 +116,6 @@ pub fn Bench.start_test(edit self) -> Int {
   @test_history.next_number
 }
 
-// Aborts the test's run in progress, and goes on from its point with the readings so far.
-pub fn Bench.leave_point(edit self, named: Int?) {
-  claim succeeds
-    == (old @sequence is some(before) and (named is none or named == before.report.points.size + 1))
-  claim if succeeds { @has_left_point_of(old self) } else { identical(self, old self) }
-
-  progress = @test_progress() else fail Refusal.not_testing
-  if named is some(point) and point != progress.point { fail Refusal.wrong_point }
-  var sequence = @sequence.take() else panic("a test is in progress")
-  @rig.abort()
-  sequence.leave_point(@plan[sequence.points_done()], @rig.meters)
-  prove sequence.report.is_true_of(@rig.meters, @plan)
-  @go_on_with(sequence)
-}
-
-// Time stops at the end of each of a test's runs, so that the next one starts at that instant.
-pub fn Bench.advance(edit self, elapsed: Seconds) {
-  claim succeeds
-  claim terminates
-  claim leads_to(old self, elapsed, self)
-  claim @has_measured_on_from(old self)
-  claim if old @sequence is none {
-    @rig.source.has_advanced(old @rig.source, elapsed) and @rig.has_run_for(old @rig, elapsed)
-  }
-
-  var left = elapsed
-  while @is_testing() and @rig.run_progress() is some(run) and run.time_left <= left {
-    decreases @most_runs_left()
-    invariant @has_measured_on_from(old self)
-    invariant every end: Bench {
-      if leads_to(self, left, end) { leads_to(old self, elapsed, end) }
-    }
-
-    invariant if old @sequence is none { identical(self, old self) and left == elapsed }
-    invariant @rig.keeps_results_of(old @rig) and @keeps_reports_of(old self)
-    invariant if @is_testing() { identical(@test_history, old @test_history) }
-
-    left -= run.time_left
-    @finish_run()
-  }
-
-  @rig.advance(left)
-}
-
 pub fn Bench.test_report(self, number: Int) -> TestReport {
   claim if @test_history.outcome(number) is some(:finished(report)) {
     succeeds and result == report
@@ -175,20 +131,60 @@ pub fn Bench.test_report(self, number: Int) -> TestReport {
   }
 }
 
-fn Bench.start_next_run(edit self, take sequence: Sequence) {
-  proved require @rig.run is none and @can_go_on_with(sequence)
-  proved require sequence.is_from_results_of(@rig)
-  claim succeeds
+// ## How a test moves on
 
-  point = @plan[sequence.points_done()]
-  @rig.set_load(point.load)
-  @rig.set_output(true)
-  @rig.start_run(Terms { factor: point.factor, precision: :of_limit(sequence.share) })
-  @sequence = sequence
+// A test's run ends by NEXT, in `leave_point`, or by time, in `finish_run`. Each takes the sequence
+// out, tells it what happened and hands it to `go_on_with`, which starts a run or ends the test.
+
+// Aborts the test's run in progress, and goes on from its point with the readings so far.
+pub fn Bench.leave_point(edit self, named: Int?) {
+  claim succeeds
+    == (old @sequence is some(before) and (named is none or named == before.report.points.size + 1))
+  claim if succeeds { @has_left_point_of(old self) } else { identical(self, old self) }
+
+  var sequence = @sequence.take() else fail Refusal.not_testing
+  if named is some(point) and point != sequence.point_number() {
+    @sequence = sequence
+    fail Refusal.wrong_point
+  }
+
+  @rig.abort()
+  sequence.leave_point(@plan[sequence.points_done()], @rig.meters)
+  prove sequence.report.is_true_of(@rig.meters, @plan)
+  @go_on_with(sequence)
+}
+
+// Time stops at the end of each of a test's runs, so that the next one starts at that instant.
+pub fn Bench.advance(edit self, elapsed: Seconds) {
+  claim succeeds
+  claim terminates
+  claim leads_to(old self, elapsed, self)
+  claim @adds_only_measured_points_to(old self)
+  claim if old @sequence is none {
+    @rig.source.has_advanced(old @rig.source, elapsed) and @rig.has_run_for(old @rig, elapsed)
+  }
+
+  var left = elapsed
+  while @is_testing() and @rig.run_progress() is some(run) and run.time_left <= left {
+    decreases @most_runs_left()
+    invariant @adds_only_measured_points_to(old self)
+    invariant every end: Bench {
+      if leads_to(self, left, end) { leads_to(old self, elapsed, end) }
+    }
+
+    invariant if old @sequence is none { identical(self, old self) and left == elapsed }
+    invariant @rig.keeps_results_of(old @rig) and @keeps_reports_of(old self)
+    invariant if @is_testing() { identical(@test_history, old @test_history) }
+
+    left -= run.time_left
+    @finish_run()
+  }
+
+  @rig.advance(left)
 }
 
 fn Bench.finish_run(edit self) {
-  claim succeeds and @has_measured_on_from(old self)
+  claim succeeds and @adds_only_measured_points_to(old self)
   claim @most_runs_left() < (old self).most_runs_left()
   claim if @is_testing() { identical(@test_history, old @test_history) }
 
@@ -204,13 +200,25 @@ fn Bench.finish_run(edit self) {
 
 fn Bench.go_on_with(edit self, take sequence: Sequence) {
   proved require @rig.run is none and sequence.is_from_results_of(@rig)
-  proved require sequence.points_done() == @plan.size or @can_go_on_with(sequence)
+  proved require sequence.points_done() == @plan.size or @row_and_plan_match(sequence)
 
   if sequence.points_done() < @plan.size {
     @start_next_run(sequence)
   } else {
     @end_test(:finished(sequence.report))
   }
+}
+
+fn Bench.start_next_run(edit self, take sequence: Sequence) {
+  proved require @rig.run is none and @row_and_plan_match(sequence)
+  proved require sequence.is_from_results_of(@rig)
+  claim succeeds
+
+  point = @plan[sequence.points_done()]
+  @rig.set_load(point.load)
+  @rig.set_output(true)
+  @rig.start_run(Terms { factor: point.factor, precision: :of_limit(sequence.share) })
+  @sequence = sequence
 }
 
 fn Bench.end_test(edit self, take outcome: Outcome<TestReport>) {
@@ -231,11 +239,13 @@ spec fn Bench.has_row_for_plan(self) -> Bool {
   }
 }
 
-spec fn Bench.can_go_on_with(self, sequence: Sequence) -> Bool {
+// The row can take the plan, and the sequence is partway through that plan, on that row.
+spec fn Bench.row_and_plan_match(self, sequence: Sequence) -> Bool {
   @has_row_for_plan() and sequence.is_true_of(@rig.meters, @plan)
 }
 
-spec fn Bench.is_running(self, sequence: Sequence) -> Bool {
+// A run is in progress, with the load, the limits and the precision that the sequence calls for.
+spec fn Bench.run_matches(self, sequence: Sequence) -> Bool {
   point = @plan.get(sequence.points_done()) else return false
   terms = Terms { factor: point.factor, precision: :of_limit(sequence.share) }
   @rig.run is some(run)
@@ -272,7 +282,7 @@ pub spec fn Bench.has_aborted_any_test_of(self, earlier: Bench) -> Bool {
 }
 
 // Any test is still going, or has left a report that has the whole plan and is true of the row.
-spec fn Bench.has_gone_on_from(self, earlier: Bench) -> Bool {
+spec fn Bench.has_continued_or_finished_test_of(self, earlier: Bench) -> Bool {
   if earlier.sequence is none { return @has_same_tests_as(earlier) }
   if @is_testing() {
     return @test_history.next_number == earlier.test_history.next_number
@@ -284,26 +294,32 @@ spec fn Bench.has_gone_on_from(self, earlier: Bench) -> Bool {
     and report.is_true_of(@rig.meters, @plan)
 }
 
-// Any test has kept the points that it had, and has a reading of every meter at each further one.
-pub spec fn Bench.has_measured_on_from(self, earlier: Bench) -> Bool {
-  @has_gone_on_from(earlier)
+// The report, as it stands now, of the test that `earlier` had in progress. That test may still be
+// going, or may have finished.
+spec fn Bench.report_on_test_of(self, earlier: Bench) -> TestReport? {
+  if @sequence is some(sequence) { return sequence.report }
+  some(:finished(report)) = @test_history.outcome(earlier.test_history.next_number) else return none
+  report
+}
+
+// Time does this to any test. It keeps the points that it had, and has a reading of every meter at
+// each further one.
+pub spec fn Bench.adds_only_measured_points_to(self, earlier: Bench) -> Bool {
+  @has_continued_or_finished_test_of(earlier)
     and if earlier.sequence is some(before) {
-      match @sequence {
-        some(after) => after.report.adds_measured_points_to(before.report)
-        none => @test_history.outcome(earlier.test_history.next_number) is some(:finished(report))
-          and report.adds_measured_points_to(before.report)
-      }
+      @report_on_test_of(earlier) is some(report) and report.adds_measured_points_to(before.report)
     }
 }
 
-// The run is aborted and what was found is kept. The test has begun its next point, or has ended.
+// NEXT does this. The run is aborted and what was found is kept. The test has begun its next point,
+// or has finished.
 pub spec fn Bench.has_left_point_of(self, earlier: Bench) -> Bool {
   before = earlier.sequence else return false
-  @has_gone_on_from(earlier) and @rig.has_aborted_run_of(earlier.rig) and match @sequence {
-    some(after) => before.is_kept_in(after.report) and after.is_at_first_run()
-    none => @test_history.outcome(earlier.test_history.next_number) is some(:finished(report))
-      and before.is_kept_in(report)
-  }
+  @has_continued_or_finished_test_of(earlier)
+    and @rig.has_aborted_run_of(earlier.rig)
+    and @report_on_test_of(earlier) is some(report)
+    and before.is_kept_in(report)
+    and if @sequence is some(after) { after.is_at_first_run() }
 }
 
 pub spec fn Bench.keeps_reports_of(self, earlier: Bench) -> Bool {

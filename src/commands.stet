@@ -81,7 +81,7 @@ pub fn carry_out(edit bench: Bench, command: Command) -> Text {
   claim if succeeds {
     match command {
       :test => bench.has_started_test(old bench)
-      :skip(_) => bench.has_measured_on_from(old bench)
+      :skip(_) => bench.adds_only_measured_points_to(old bench)
       :next(_) => bench.has_left_point_of(old bench)
       :abort | :reset | :output(false) => bench.has_aborted_any_test_of(old bench)
       else => bench.has_same_tests_as(old bench)

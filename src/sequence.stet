@@ -17,6 +17,9 @@ pub fn Sequence.new() -> Sequence { Sequence {} }
 
 pub fn Sequence.points_done(self) -> Size { @report.points.size }
 
+// The present point's number, counting from 1.
+pub fn Sequence.point_number(self) -> Int { @points_done() + 1 }
+
 // Takes in a finished run, and moves on to a finer one or to the next point.
 pub fn Sequence.record_run(edit self, number: Int, run_result: RunResult) {
   claim @has_recorded_run(old self, number, run_result)
@@ -114,6 +117,13 @@ pub spec fn Sequence.is_from_results_of(self, bench_rig: Rig) -> Bool {
   @report.is_from_results_of(bench_rig) and are_from_results_of(@findings, bench_rig)
 }
 
+// Each point has up to three runs. This counts the one in progress.
 pub spec fn Sequence.most_runs_left(self, plan: [Point]) -> Int {
-  3 * (plan.size - @points_done()) - Int(@share)
+  runs_done_at_point = match @share {
+    :tenth => 0
+    :hundredth => 1
+    :thousandth => 2
+  }
+
+  3 * (plan.size - @points_done()) - runs_done_at_point
 }
