@@ -453,17 +453,6 @@ test "a failure outweighs a doubt, and a doubt outweighs a pass" {
   expect bench.send("CONNECT P17 1000 60 1\nTEST\nSKIP 10000\nREPORT 1").ends_with(outcome)
 }
 
-test "a meter with no reading at a point is unsure there" {
-  plate = Nameplate { serial: "A", constant: 1000, rating: 60, limit: 2 }
-  point = Point { load: Load { voltage: 230, current: 5 }, factor: 1.5 }
-  report = TestReport { points: [Frozen.of(PointReport { point, findings: [:unmeasured(plate)] })] }
-  expect row_report(report) == "OK points=1 lines=1\nserial=A verdict=unsure failed=none unsure=1"
-  expect meter_report(report, "A") == """
-    OK serial=A verdict=unsure lines=1
-    point=1 run=none voltage=230.000 current=5.000 phase=0.000 error=none uncertainty=none limit=3.0000 verdict=unsure
-    """
-}
-
 test "a point's limit is rounded down, and then so is its target" {
   var bench = Bench(7)
   reply = bench.send("CONNECT B 1000 60 0.0199\nPOINT 230 5 0 0.5\nTEST\nSTATUS")
@@ -472,58 +461,49 @@ test "a point's limit is rounded down, and then so is its target" {
     .ends_with(" error=-0.0080 uncertainty=0.0007 limit=0.0099 verdict=pass")
 }
 
-test "a report outlasts its row, its plan and its runs, until ten more tests have finished" {
+// Finishes test 1, replaces its row and its plan, and pushes out its runs with a thousand others.
+fn bench_long_after_first_test(another_run: Str) -> Bench {
   var bench = planned_bench()
   expect bench.send("TEST\nSKIP 1000\nRESET\nPLAN") == "OK lines=0"
   _ = bench.send("CONNECT Z 1000 60 1\nPOINT 110 1 0\n{load_3600_watts}")
-  for _ in 0..1000 { _ = bench.send("RUN\nSKIP 6") }
-  expect bench.send("RESULT 4") fails :no_run
-
-  ending = each("SKIP 100000", "ABORT")
-  for _ in 0..10 {
-    _ = bench.send("TEST")
-    bench.expect_first_report()
-    expect bench.send("REPORT 1 Z") fails :meter_not_in_report
-    _ = bench.send(ending)
-  }
-
-  if ending == "ABORT" {
-    bench.expect_first_report()
-  } else {
-    expect bench.send("REPORT 1") fails :no_test
-  }
-}
-
-fn bench_with_one_report() -> Bench {
-  var bench = Bench(7)
-  _ = bench.send("CONNECT B 1000 60 1\nPOINT 230 5 0\nTEST\nSKIP 1000")
+  for _ in 0..1000 { _ = bench.send(another_run) }
+  for number in 1..=4 { expect bench.send("RESULT {number}") fails :no_run }
   bench
 }
 
+test "a report outlasts its row, its plan and its runs" {
+  var bench = bench_long_after_first_test(each("RUN\nSKIP 6", "TEST\nOUTPUT OFF"))
+  bench.expect_first_report()
+  expect bench.send("REPORT 1 B").starts_with("""
+    OK serial=B verdict=pass lines=3
+    point=1 run=1 voltage=230.000 current=5.000 phase=0.000 error=-0.3653 uncertainty=0.0333 limit=1.0000 verdict=pass
+    """)
+  expect bench.send("REPORT 1 Z") fails :meter_not_in_report
+}
+
+fn Bench.expect_first_report_during_test(edit self, ending: Str) {
+  _ = @send("TEST")
+  @expect_first_report()
+  expect @send("REPORT 1 Z") fails :meter_not_in_report
+  _ = @send(ending)
+}
+
 test "aborted tests don't push out a report, and ten finished ones do" {
-  report = "OK points=1 lines=1\nserial=B verdict=pass failed=none unsure=none"
-  var bench = bench_with_one_report()
-  for _ in 2..=12 { _ = bench.send("TEST\nABORT") }
-  expect bench.send("REPORT 1") == report
+  var bench = bench_long_after_first_test("RUN\nSKIP 6")
+  for _ in 2..=12 { bench.expect_first_report_during_test(ending: "ABORT") }
+  bench.expect_first_report()
   expect bench.send("REPORT 2") fails :no_test
   for number in [3, 12] { expect bench.send("REPORT {number}") fails :test_aborted }
 
-  for _ in 13..=21 { _ = bench.send("TEST\nSKIP 1000") }
-  expect bench.send("REPORT 1") == report
+  for _ in 13..=21 { bench.expect_first_report_during_test(ending: "SKIP 100000") }
+  bench.expect_first_report()
 
-  _ = bench.send("TEST\nSKIP 1000")
+  bench.expect_first_report_during_test(ending: "SKIP 100000")
   for number in [1, 12] { expect bench.send("REPORT {number}") fails :no_test }
-  for number in 13..=22 { expect bench.send("REPORT {number}") == report }
-}
-
-test "a report outlasts its runs when aborted tests push those out" {
-  var bench = bench_with_one_report()
-  for _ in 0..1000 { _ = bench.send("TEST\nOUTPUT OFF") }
-  expect bench.send("RESULT 1") fails :no_run
-  expect bench.send("REPORT 1 B") == """
-    OK serial=B verdict=pass lines=1
-    point=1 run=1 voltage=230.000 current=5.000 phase=0.000 error=-0.3653 uncertainty=0.0333 limit=1.0000 verdict=pass
-    """
+  for number in 13..=22 {
+    expect bench.send("REPORT {number}")
+      == "OK points=1 lines=1\nserial=Z verdict=pass failed=none unsure=none"
+  }
 }
 
 // ## Moving a test on
@@ -633,14 +613,22 @@ test "NEXT in a point's first run leaves no reading there, so no meter passes th
 
 test "a test with no finished run still reports every meter at every point" {
   var bench = planned_bench()
+  expect bench.send("CONNECT A 1000 60 2") == "OK"
   expect bench.send("TEST\nNEXT\nNEXT\nNEXT\nSTATUS") == "{switched_off} reference=0 run=none"
   expect bench.send("RESET\nREPORT 1") == """
-    OK points=3 lines=3
+    OK points=3 lines=4
     serial=B verdict=unsure failed=none unsure=1,2,3
     serial=D verdict=unsure failed=none unsure=1,2,3
     serial=F verdict=unsure failed=none unsure=1,2,3
+    serial=A verdict=unsure failed=none unsure=1,2,3
     """
   expect bench.send("REPORT 1 D").count(" run=none ") == 3
+  expect bench.send("REPORT 1 A") == """
+    OK serial=A verdict=unsure lines=3
+    point=1 run=none voltage=230.000 current=5.000 phase=0.000 error=none uncertainty=none limit=2.0000 verdict=unsure
+    point=2 run=none voltage=230.000 current=0.250 phase=0.000 error=none uncertainty=none limit=3.0000 verdict=unsure
+    point=3 run=none voltage=230.000 current=5.000 phase=60.000 error=none uncertainty=none limit=2.0000 verdict=unsure
+    """
 }
 
 fn two_point_test() -> Bench {
