@@ -18,18 +18,15 @@
 
 ## Other rules
 - A meter whose rating is below the set current can't be connected, even with the output off.
-- Meters and the reference count energy in either direction, so any phase can be tested but a right angle, which has no active power.
+- Meters and the reference count energy in either direction.
 - Power is rounded to the nearest microwatt, but a load that has any gives at least one.
 - While it settles, the source gives half its power. `METERS` and `STATUS` show those flashes and counts.
 - Repeating a setting doesn't make the source settle again. Nor does a test's point whose load the source is already giving, though after `NEXT` it waits for any settling that's left.
 - A run is never refused for its length, though one at a tiny load can take years of bench time.
 - Commands, `ON`, `OFF` and `CLEAR` may be in any case, and any other word after `OUTPUT` or `PLAN` gets `ERR value`. A serial is 1 to 64 ASCII letters, digits, `-` and `_`, and its case matters.
-- Percentages have up to four decimal places, and volts, amps, degrees, seconds and factors up to three. A finer number is refused, and not rounded.
-- After `NEXT`, `RESULT` or `REPORT`, a number above 9223372036854775807 counts as malformed, and gets `ERR value`.
-- The row holds 256 meters, and the last 1,000 runs are kept, counting aborted ones.
 - The plan can be changed during a run that isn't a test's. It doesn't stop a weak meter from being connected, though `TEST` is then refused.
 - No result or report is dropped early to make room. `RUN` and `TEST` get `no_memory` ahead of their other refusals, except during a test, when they get `busy`. `TEST` needs room for three runs at every point, so `NEXT` never gets `no_memory`.
 - A blank line gets no reply.
-- A line may have 1,024 bytes, not counting a final carriage return or its newline. A longer one gets `ERR too_long`, even if it's blank or has no newline, and its caller is disconnected.
+- A line's 1,024 bytes don't count its newline or a final carriage return. The limit holds even for a line that's blank or has no newline.
 - A caller is disconnected once it has been silent for a day, or for a minute partway through a line. So is one whose unread replies have backed up for a minute, and the rest of its commands don't run.
-- When there's no room, a new caller can take the place of one that has yet to send its first line, or has spent over a minute on one. An idle caller that has sent a line keeps its place, and the new one gets `ERR crowded` and is disconnected.
+- When there's no room, a new caller can take the place of one that has yet to send its first line, or has spent over a minute on one. An idle caller that has sent a line keeps its place.
